@@ -1,0 +1,4 @@
+// The numbers that the pacer deals in. The user chooses what a unit of space or of work is.
+
+pub type Space = Int where it >= 0
+pub type Work = Int where it >= 0
