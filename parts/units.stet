@@ -2,3 +2,6 @@
 
 pub type Space = Int where it >= 0
 pub type Work = Int where it >= 0
+
+// Any number that the user picks to tell producers apart, such as a thread's or a connection's.
+pub type Producer = Int

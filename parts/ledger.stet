@@ -1,0 +1,109 @@
+// Keeps the books: who owes work, and how much credit there is to draw on.
+
+import ./units { Producer, Work }
+
+// These add up every cycle so far, so they may outgrow an Int.
+pub data Totals { charged: i128, paid: i128, forgiven: i128, owed: i128 }
+
+pub type Ledger {
+  pub readonly charged: i128 = 0,
+  pub readonly paid: i128 = 0,
+  pub readonly forgiven: i128 = 0,
+  pub readonly owed: i128 = 0,
+  pub readonly credit: Work = 0,
+  // A producer has an entry for as long as it's in the line, even if it has paid in full.
+  debts: Map<Producer, Work> = Map(),
+  // The order in which spare work pays debts. It's first come, first served, so that a producer
+  // that waits for the background isn't passed by newer ones forever.
+  line: Deque<Producer> = Deque(),
+}
+  claim @charged == @paid + @forgiven + @owed
+  claim @paid >= 0 and @forgiven >= 0
+  claim @owed == @debts.values().sum()
+  claim @credit == 0 or @owed == 0
+  claim every producer, _ in @debts { @line.has(producer) }
+
+pub fn Ledger.new() -> Ledger { Ledger {} }
+
+pub fn Ledger.owed_by(self, producer: Producer) -> Work {
+  claim result <= @owed
+
+  @debts.get(producer) else 0
+}
+
+pub fn Ledger.totals(self) -> Totals {
+  Totals { charged: @charged, paid: @paid, forgiven: @forgiven, owed: @owed }
+}
+
+// Charges a producer. Credit pays what it can, and the producer owes the rest.
+pub fn Ledger.charge(edit self, producer: Producer, work: Work) {
+  require work <= Int.max_value() - @owed_by(producer)
+
+  spec shortfall = max(work - old @credit, 0)
+
+  claim @charged == old @charged + work and @forgiven == old @forgiven
+  claim @credit == max(old @credit - work, 0) and @owed == old @owed + shortfall
+  claim @owed_by(producer) == (old self).owed_by(producer) + shortfall
+  claim every other: Producer {
+    other == producer or @owed_by(other) == (old self).owed_by(other)
+  }
+
+  covered = min(work, @credit)
+  @charged = @charged.checked_add(work) else panic("it takes 2^64 charges to fill an i128")
+  @credit -= covered
+  @paid += covered
+  if covered == work { return }
+
+  if not @debts.has(producer) { @line.push_back(producer) }
+  @debts.get_or_insert(producer, 0) += work - covered
+  @owed += work - covered
+}
+
+// Pays a producer's own debt with work that it did, and returns the work that's left over.
+pub fn Ledger.pay(edit self, producer: Producer, work: Work) -> Work {
+  spec applied = min(work, (old self).owed_by(producer))
+
+  claim result == work - applied and @owed == old @owed - applied
+  claim @charged == old @charged and @forgiven == old @forgiven and @credit == old @credit
+  claim @owed_by(producer) == (old self).owed_by(producer) - applied
+  claim every other: Producer {
+    other == producer or @owed_by(other) == (old self).owed_by(other)
+  }
+
+  edit debt = @debts.get(producer) else return work
+  payment = min(work, debt)
+  debt -= payment
+  @owed -= payment
+  @paid += payment
+  work - payment
+}
+
+// Takes in work that's for everyone. It pays the debts in line, and only the rest becomes credit.
+pub fn Ledger.earn(edit self, work: Work) {
+  require work <= Int.max_value() - @credit
+
+  claim @credit - @owed == old @credit - old @owed + work
+  claim @charged == old @charged and @forgiven == old @forgiven
+  claim every producer: Producer { @owed_by(producer) <= (old self).owed_by(producer) }
+
+  var left = work
+  while left > 0 and @line.first() is some(first) {
+    decreases @line.size + left
+
+    left = @pay(first, left)
+    if @owed_by(first) == 0 {
+      @debts.swap_remove(first)
+      @line.pop_front()
+    }
+  }
+
+  @credit += left
+}
+
+// Forgives every debt. Credit lapses too, since work on one cycle does nothing for the next.
+pub fn Ledger.close_cycle(edit self) {
+  claim @forgiven == old @forgiven + old @owed and @charged == old @charged
+  claim @owed == 0 and @credit == 0
+
+  self = Ledger { charged: @charged, paid: @paid, forgiven: @forgiven + @owed }
+}
