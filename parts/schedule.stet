@@ -1,0 +1,164 @@
+// Spreads a cycle's work over the room that it began with, and so puts a price on space.
+//
+// The room has two stretches. The runway comes first, and pays for the work that's expected. The
+// reserve is only reached if that wasn't enough, and pays for the rest of the worst case.
+
+import ./units { Producer, Space, Work }
+
+// Some space, and the work that consuming all of it pays for.
+type Stretch {
+  space: Space,
+  work: Work,
+  consumed: Space = 0,
+  // It's each producer's running total that's rounded to a whole unit of work. Rounding each call
+  // would overcharge small ones, and one total for all could put every unit on the same producer.
+  takings: Map<Producer, Space> = Map(),
+}
+  claim @consumed == @takings.values().sum() and @consumed <= @space
+  claim @space > 0 or @work == 0
+
+fn Stretch.left(self) -> Space { @space - @consumed }
+
+fn Stretch.taken_by(self, producer: Producer) -> Space {
+  claim result <= @consumed
+
+  @takings.get(producer) else 0
+}
+
+// Returns the charge for the space.
+fn Stretch.consume(edit self, producer: Producer, amount: Space) -> Work {
+  require amount <= @left()
+
+  claim @space == old @space and @work == old @work and @consumed == old @consumed + amount
+  claim @taken_by(producer) == (old self).taken_by(producer) + amount
+  claim every other: Producer {
+    other == producer or @taken_by(other) == (old self).taken_by(other)
+  }
+
+  claim result == @charged_to(producer) - (old self).charged_to(producer)
+  claim result == @charged() - (old self).charged()
+  claim @charged_to(producer) <= @work
+
+  if amount == 0 { return 0 }
+  before = @taken_by(producer)
+  @takings[producer] = before + amount
+  @consumed += amount
+  price(before + amount, @space, @work) - price(before, @space, @work)
+}
+
+// Rounds up, so that the producers' shares never add up to less than the whole.
+fn price(taken: Space, space: Space, work: Work) -> Work {
+  require taken <= space and space > 0
+
+  claim result == share(taken, space, work)
+
+  work.mul_div(taken, space, :ceiling) else never
+}
+
+pub type Schedule { runway: Stretch, reserve: Stretch }
+  claim @reserve.consumed == 0 or @runway.consumed == @runway.space
+  claim @runway.space + @reserve.space <= Int.max_value()
+  claim @runway.work + @reserve.work <= Int.max_value()
+
+pub fn Schedule.new(room: Space, reserve: Space, expected: Work, worst: Work) -> Schedule {
+  require expected <= worst
+
+  claim result.left() == max(room, 1) and result.consumed() == 0
+  claim result.work() == worst and result.charged() == 0
+  claim every producer: Producer { result.charged_to(producer) == 0 }
+
+  // With no room at all, the first space that's released and consumed again pays for everything.
+  space = max(room, 1)
+
+  // A late start shrinks the reserve too, or a sliver of runway would bear all the expected work.
+  held_back = min(reserve, space / 2)
+  runway_work = if held_back == 0 { worst } else { expected }
+  Schedule {
+    runway: Stretch { space: space - held_back, work: runway_work },
+    reserve: Stretch { space: held_back, work: worst - runway_work },
+  }
+}
+
+// Returns the charge for the space. Space past the end of the reserve is free, since the worst case
+// has been charged in full by then.
+pub fn Schedule.consume(edit self, producer: Producer, amount: Space) -> Work {
+  claim result == (old self).cost(producer, amount)
+  claim @left() == max((old self).left() - amount, 0) and @work() == (old self).work()
+  claim @consumed() + @left() == (old self).consumed() + (old self).left()
+  claim result == @charged() - (old self).charged()
+  claim result == @charged_to(producer) - (old self).charged_to(producer)
+  claim @charged_to(producer) <= @work()
+  claim every other: Producer {
+    other == producer or @charged_to(other) == (old self).charged_to(other)
+  }
+
+  on_runway = min(amount, @runway.left())
+  in_reserve = min(amount - on_runway, @reserve.left())
+  @runway.consume(producer, on_runway) + @reserve.consume(producer, in_reserve)
+}
+
+// The part of the room that has been consumed.
+pub fn Schedule.consumed(self) -> Space { @runway.consumed + @reserve.consumed }
+
+// The claims are written in terms of the definitions below, which are never compiled.
+
+// The work in proportion to the space taken, rounded up.
+spec fn share(taken: Int, space: Int, work: Int) -> Int {
+  claim if space > 0 { (result - 1) * space < taken * work <= result * space }
+
+  if space > 0 { (taken * work).ceil_div(space) } else { 0 }
+}
+
+spec fn Stretch.charged_to(self, producer: Producer) -> Int {
+  share(@taken_by(producer), @space, @work)
+}
+
+spec fn Stretch.charged(self) -> Int { total_share(@takings.values(), @space, @work) }
+
+spec fn total_share(takings: [Space], space: Int, work: Int) -> Int {
+  takings.sum(taken => share(taken, space, work))
+}
+
+// How much a producer's share grows if it takes as much of `amount` as the stretch has left.
+spec fn Stretch.cost(self, producer: Producer, amount: Int) -> Int {
+  share(@taken_by(producer) + min(amount, @left()), @space, @work) - @charged_to(producer)
+}
+
+pub spec fn Schedule.cost(self, producer: Producer, amount: Int) -> Int {
+  @runway.cost(producer, amount) + @reserve.cost(producer, max(amount - @runway.left(), 0))
+}
+
+pub spec fn Schedule.left(self) -> Int { @runway.left() + @reserve.left() }
+
+pub spec fn Schedule.work(self) -> Int { @runway.work + @reserve.work }
+
+pub spec fn Schedule.charged(self) -> Int { @runway.charged() + @reserve.charged() }
+
+pub spec fn Schedule.charged_to(self, producer: Producer) -> Int {
+  @runway.charged_to(producer) + @reserve.charged_to(producer)
+}
+
+// Once the room is gone, the worst case has been charged, however the producers divided it.
+pub proof fn covers_the_worst(schedule: Schedule) {
+  claim if schedule.left() == 0 { schedule.charged() >= schedule.work() }
+
+  keeps_pace(schedule.runway)
+  keeps_pace(schedule.reserve)
+}
+
+proof fn keeps_pace(stretch: Stretch) {
+  claim stretch.charged() * stretch.space >= stretch.consumed * stretch.work
+  claim if stretch.left() == 0 { stretch.charged() >= stretch.work }
+
+  shares_cover(stretch.takings.values(), stretch.space, stretch.work)
+}
+
+proof fn shares_cover(takings: [Space], space: Space, work: Work) {
+  claim if space > 0 {
+    total_share(takings, space, work) * space >= takings.sum() * work
+  } else {
+    total_share(takings, space, work) == 0
+  }
+
+  if takings.size > 0 { shares_cover(takings[..takings.size - 1], space, work) }
+}

@@ -1,0 +1,45 @@
+// The runway is 800 at a half each, and the reserve is 200 at 3 each.
+fn usual() -> Schedule {
+  Schedule(room: 1000, reserve: 200, expected: 400, worst: 1000)
+}
+
+test "the runway pays for the expected work, and the reserve for the rest" {
+  var schedule = usual()
+  expect schedule.consume(1, 100) == 50
+  expect schedule.consume(2, 690) == 345
+  expect schedule.consume(1, 20) == 5 + 30
+  expect schedule.consume(1, 190) == 570
+  expect schedule.consume(1, 500) == 0
+}
+
+test "producers that take turns share the rounding" {
+  var schedule = usual(), charged = [0, 0]
+  for turn in 0..200 { charged[turn % 2] += schedule.consume(turn % 2, 1) }
+  expect charged == [50, 50]
+}
+
+test "space costs the same in pieces as all at once" (pieces: List<u8>) {
+  var in_pieces = usual(), at_once = usual(), charged = 0
+  for piece in pieces { charged += in_pieces.consume(1, piece) }
+  expect charged == at_once.consume(1, pieces.sum(piece => Int(piece)))
+}
+
+test "a late start leaves half of the room as runway" {
+  var schedule = Schedule(room: 100, reserve: 200, expected: 400, worst: 1000)
+  expect schedule.consume(1, 1) == 8
+  expect schedule.consume(1, 49) == 392
+  expect schedule.consume(1, 1) == 12
+}
+
+test "with no room for a reserve, the first unit pays for the worst case" {
+  var schedule = Schedule(room: each(0, 1), reserve: 200, expected: 400, worst: 1000)
+  expect schedule.consume(1, 0) == 0
+  expect schedule.consume(1, 1) == 1000
+}
+
+test "the largest numbers are priced exactly" {
+  most = Int.max_value()
+  var schedule = Schedule(room: most, reserve: 1, expected: most - 1, worst: most)
+  expect schedule.consume(1, most - 2) == most - 2
+  expect schedule.consume(1, 2) == 2
+}
