@@ -1,18 +1,34 @@
 // Decides when background cleanup should start and how much producers must help, so that each
 // cycle finishes before space runs out.
+//
+// The pacer only keeps count. It does no cleanup, reads no clock and never waits.
 
 pub module
 
 // Tasks may share a pacer, and a panic in a shared value ends the whole program.
 must only panic explicitly
 
+import ./parts/ledger { Ledger }
+import ./parts/schedule { Schedule }
 import ./parts/units
 
 pub type Space = units.Space
+pub type Work = units.Work
+pub type Producer = units.Producer
+pub type Totals = ledger.Totals
+
+// At 0 there would be no reserve, and at 100 nothing else.
+pub type ReservePercent = Int where 1 <= it <= 99
 
 pub data Settings {
   // The hard limit on the space in use.
   limit: Space,
+  // The most work that one cycle could take, such as scanning a full heap.
+  worst_work: Work,
+  // A guess at the first cycle's work. Without one, that cycle is paced for the worst.
+  expected_work: Work? = none,
+  // How much of the limit is kept for cycles that take more work than expected.
+  reserve_percent: ReservePercent = 10,
   // The space that's in use already.
   used: Space = 0,
 }
@@ -26,19 +42,50 @@ OverLimit is Shown {
   }
 }
 
-// A report that can't be true. It's rejected, and changes nothing.
-pub type BadReport = freed_more_than_used
+// A report that the pacer can't accept. It changes nothing.
+pub type BadReport = no_cycle | cycle_running | freed_more_than_used | too_much_work
 
 BadReport is Shown {
   fn text(self) -> Text {
     match self {
+      :no_cycle => "no cleanup cycle is running"
+      :cycle_running => "a cleanup cycle is running already"
       :freed_more_than_used => "more space was freed than was in use"
+      :too_much_work => "the work of one cycle doesn't fit in an Int"
     }
   }
 }
 
-pub port type Pacer { pub readonly limit: Space, pub readonly used: Space }
+type Cycle { schedule: Schedule, work: Work = 0, background_work: Work = 0 }
+  claim @background_work <= @work
+
+pub port type Pacer {
+  pub readonly limit: Space,
+  pub readonly used: Space,
+  reserve: Space,
+  expected: Work,
+  worst: Work,
+  books: Ledger = Ledger(),
+  cycle: Cycle? = none,
+}
   claim @used <= @limit
+  claim every producer: Producer { @credit() == 0 or @owed_by(producer) == 0 }
+  claim @is_running() or (@credit() == 0 and @totals().owed == 0)
+
+  // Producers owe exactly as much as the work done is behind the schedule.
+  claim if @cycle is some(running) {
+    @books.owed - @books.credit == running.schedule.charged() - running.work
+  }
+
+  claim if @cycle is some(running) {
+    every producer: Producer { @owed_by(producer) <= running.schedule.charged_to(producer) }
+  }
+
+  // The schedule ends no later than the room does. One that began with no room has a single unit.
+  claim if @cycle is some(running) {
+    running.schedule.work() >= @worst
+      and running.schedule.left() <= max(@room(), 1 - running.schedule.consumed())
+  }
 
 // Fails if more than the limit is in use already.
 pub fn Pacer.new(settings: Settings) -> Pacer fails OverLimit {
@@ -47,24 +94,45 @@ pub fn Pacer.new(settings: Settings) -> Pacer fails OverLimit {
     result.limit == settings.limit and result.used == settings.used
   }
 
-  Settings { limit, used } = settings
+  Settings { limit, worst_work, expected_work, reserve_percent, used } = settings
   if used > limit { fail OverLimit { wanted: used, room: limit } }
-  Pacer { limit, used }
+  reserve = limit.mul_div(reserve_percent, 100, :ceiling) else never
+  Pacer { limit, used, reserve, expected: expected_work else worst_work, worst: worst_work }
 }
 
-// The most that can be consumed now.
-pub fn Pacer.room(self) -> Space { @limit - @used }
+// Asks for space, and returns all the work that the producer now owes. Call it before taking the
+// space, since it may be refused. The producer should then do that work and report it to `assist`,
+// or else wait until `owed_by` is 0.
+pub fn Pacer.consume(edit self, producer: Producer, amount: Space) -> Work fails OverLimit {
+  spec charge = (old self).cost(producer, amount)
 
-// Asks for space. Call it before taking the space, since it may be refused.
-pub fn Pacer.consume(edit self, amount: Space) fails OverLimit {
   claim fails == (old @used + amount > @limit)
-  claim @used == if succeeds { old @used + amount } else { old @used }
+  claim if fails { identical(self, old self) }
+  claim if succeeds { @used == old @used + amount and result == @owed_by(producer) }
+  claim if succeeds { @totals().charged == (old self).totals().charged + charge }
+  claim if succeeds {
+    result == (old self).owed_by(producer) + max(charge - (old self).credit(), 0)
+  }
+
+  claim every other: Producer {
+    other == producer or @owed_by(other) == (old self).owed_by(other)
+  }
+
+  // By the time the last of the space goes, the worst case is either done or owed.
+  claim if succeeds and amount > 0 and @room() == 0 and @is_running() {
+    @work_done() + @totals().owed >= @worst
+  }
 
   if amount > @room() { fail OverLimit { wanted: amount, room: @room() } }
   @used += amount
+  edit running = @cycle else return 0
+  @books.charge(producer, running.schedule.consume(producer, amount))
+  proof schedule.covers_the_worst(running.schedule)
+  @books.owed_by(producer)
 }
 
-// Reports space that has been freed.
+// Reports space that was freed other than by a cycle's end. Prices in a running cycle stay as they
+// are, or a cleaner that frees as it goes would begin each cycle closer to the limit than the last.
 pub fn Pacer.release(edit self, freed: Space) fails BadReport {
   claim fails == (freed > old @used)
   claim @used == if succeeds { old @used - freed } else { old @used }
@@ -72,4 +140,95 @@ pub fn Pacer.release(edit self, freed: Space) fails BadReport {
 
   if freed > @used { fail :freed_more_than_used }
   @used -= freed
+}
+
+// Reports that a cycle has begun. From here on, space costs work.
+pub fn Pacer.start_cycle(edit self) fails BadReport {
+  claim fails == (old self).is_running()
+  claim if fails { identical(self, old self) }
+  claim @is_running() and @used == old @used
+
+  if @is_running() { fail :cycle_running }
+  @cycle = Cycle { schedule: Schedule(@room(), @reserve, @expected, max(@worst, @expected)) }
+}
+
+// Reports work done in the background. It pays producers' debts first, and the rest is credit.
+pub fn Pacer.background_work(edit self, work: Work) fails BadReport {
+  claim succeeds == (old self).accepts(work)
+  claim if succeeds { @has_counted(old self, work) } else { identical(self, old self) }
+
+  edit running = @cycle else fail :no_cycle
+  running.work = running.work.checked_add(work) else fail :too_much_work
+  running.background_work += work
+  @books.earn(work)
+}
+
+// Reports work done by a producer, and returns what it still owes. Work beyond its debt helps the
+// others, as background work does.
+pub fn Pacer.assist(edit self, producer: Producer, work: Work) -> ignorable Work fails BadReport {
+  claim succeeds == (old self).accepts(work)
+  claim if succeeds { @has_counted(old self, work) } else { identical(self, old self) }
+  claim if succeeds {
+    result == @owed_by(producer) and result == max((old self).owed_by(producer) - work, 0)
+  }
+
+  edit running = @cycle else fail :no_cycle
+  running.work = running.work.checked_add(work) else fail :too_much_work
+  spare = @books.pay(producer, work)
+  @books.earn(spare)
+  @books.owed_by(producer)
+}
+
+// Reports that the cycle has ended, and the space that this freed. All debts are forgiven.
+pub fn Pacer.end_cycle(edit self, freed: Space) fails BadReport {
+  claim succeeds == ((old self).is_running() and freed <= old @used)
+  claim if fails { identical(self, old self) }
+  claim if succeeds { not @is_running() and @used == old @used - freed }
+  claim if succeeds {
+    @totals().forgiven == (old self).totals().forgiven + (old self).totals().owed
+  }
+
+  if not @is_running() { fail :no_cycle }
+  if freed > @used { fail :freed_more_than_used }
+  @used -= freed
+  @books.close_cycle()
+  @cycle = none
+}
+
+// The most that can be consumed now.
+pub fn Pacer.room(self) -> Space { @limit - @used }
+
+pub fn Pacer.is_running(self) -> Bool { @cycle is not none }
+
+pub fn Pacer.owed_by(self, producer: Producer) -> Work { @books.owed_by(producer) }
+
+// The work that has been done in this cycle and not yet charged to anyone.
+pub fn Pacer.credit(self) -> Work { @books.credit }
+
+// The work that has been reported in this cycle, or 0 between cycles.
+pub fn Pacer.work_done(self) -> Work { @cycle?.work else 0 }
+
+// The work charged since the pacer was made, and what became of it.
+pub fn Pacer.totals(self) -> Totals {
+  claim result.charged == result.paid + result.forgiven + result.owed
+  claim result.paid >= 0 and result.forgiven >= 0 and result.owed >= 0
+
+  @books.totals()
+}
+
+// The claims are written in terms of the definitions below, which are never compiled.
+
+spec fn Pacer.cost(self, producer: Producer, amount: Space) -> Int {
+  if @cycle is some(running) { running.schedule.cost(producer, amount) } else { 0 }
+}
+
+spec fn Pacer.accepts(self, work: Work) -> Bool {
+  @is_running() and @work_done() + work <= Int.max_value()
+}
+
+// Every unit of the work has paid a debt or become credit, and nobody owes more for it.
+spec fn Pacer.has_counted(self, before: Pacer, work: Work) -> Bool {
+  @work_done() == before.work_done() + work
+    and @credit() - @totals().owed == before.credit() - before.totals().owed + work
+    and every producer: Producer { @owed_by(producer) <= before.owed_by(producer) }
 }

@@ -1,19 +1,84 @@
+const ann = 1
+const bob = 2
+
 test "space can be consumed up to the limit, and no further" {
-  var pacer = Pacer(Settings { limit: 1000, used: 400 })
-  expect pacer.consume(601) fails OverLimit { wanted: 601, room: 600 }
-  expect pacer.consume(Int.max_value()) fails OverLimit { .. }
-  pacer.consume(600)
+  var pacer = Pacer(Settings { limit: 1000, worst_work: 1000, used: 400 })
+  expect pacer.consume(ann, 601) fails OverLimit { wanted: 601, room: 600 }
+  expect pacer.consume(ann, Int.max_value()) fails OverLimit { .. }
+  expect pacer.consume(ann, 600) == 0
   expect pacer.room() == 0
-  expect pacer.consume(1) fails OverLimit { wanted: 1, room: 0 }
+  expect pacer.consume(ann, 1) fails OverLimit { wanted: 1, room: 0 }
 }
 
 test "a pacer can't begin over its limit" {
-  expect Pacer(Settings { limit: 10, used: 11 }) fails OverLimit { wanted: 11, room: 10 }
+  expect Pacer(Settings { limit: 10, worst_work: 10, used: 11 }) fails OverLimit {
+    wanted: 11,
+    room: 10,
+  }
 }
 
 test "only space that's in use can be released" {
-  var pacer = Pacer(Settings { limit: 1000, used: 400 })
+  var pacer = Pacer(Settings { limit: 1000, worst_work: 1000, used: 400 })
   expect pacer.release(401) fails :freed_more_than_used
   pacer.release(400)
   expect pacer.room() == 1000
+}
+
+// The first 400 of space cost a half each, and the last 100 cost 8 each.
+fn in_cycle() -> Pacer {
+  var pacer = Pacer(Settings { limit: 1000, worst_work: 1000, expected_work: 200, used: 500 })
+  pacer.start_cycle()
+  pacer
+}
+
+test "producers are charged in proportion to what they consume" {
+  var pacer = in_cycle()
+  expect pacer.consume(ann, 100) == 50
+  expect pacer.consume(bob, 300) == 150
+  expect pacer.consume(ann, 10) == 50 + 80
+}
+
+test "nobody is asked to help until the credit is gone" {
+  var pacer = in_cycle()
+  pacer.background_work(60)
+  expect pacer.consume(ann, 100) == 0 and pacer.credit() == 10
+  expect pacer.consume(bob, 100) == 40 and pacer.credit() == 0
+  pacer.background_work(45)
+  expect pacer.owed_by(bob) == 0 and pacer.credit() == 5
+}
+
+test "a producer's extra work helps the others" {
+  var pacer = in_cycle()
+  expect pacer.consume(ann, 100) == 50 and pacer.consume(bob, 100) == 50
+  expect pacer.assist(bob, 20) == 30
+  expect pacer.assist(bob, 40) == 0
+  expect pacer.owed_by(ann) == 40 and pacer.credit() == 0
+}
+
+test "what's owed at a cycle's end is forgiven" {
+  var pacer = in_cycle()
+  expect pacer.consume(ann, 100) == 50
+  pacer.assist(ann, 20)
+  pacer.end_cycle(freed: 350)
+  expect pacer.totals() == Totals { charged: 50, paid: 20, forgiven: 30, owed: 0 }
+  expect pacer.used == 250 and pacer.consume(ann, 100) == 0
+}
+
+test "refused space isn't charged for" {
+  var pacer = in_cycle()
+  expect pacer.consume(ann, 501) fails OverLimit { wanted: 501, room: 500 }
+  expect pacer.totals().charged == 0
+}
+
+test "reports that make no sense are rejected" {
+  var pacer = in_cycle()
+  expect pacer.start_cycle() fails :cycle_running
+  expect pacer.end_cycle(freed: 501) fails :freed_more_than_used
+  pacer.background_work(Int.max_value())
+  expect pacer.background_work(1) fails :too_much_work
+  expect pacer.assist(ann, 1) fails :too_much_work
+  pacer.end_cycle(freed: 500)
+  expect pacer.background_work(1) fails :no_cycle
+  expect pacer.assist(ann, 1) fails :no_cycle
+  expect pacer.end_cycle(freed: 0) fails :no_cycle
 }

@@ -84,11 +84,16 @@ pub fn Ledger.earn(edit self, work: Work) {
 
   claim @credit - @owed == old @credit - old @owed + work
   claim @charged == old @charged and @forgiven == old @forgiven
-  claim every producer: Producer { @owed_by(producer) <= (old self).owed_by(producer) }
+  claim every producer: Producer {
+    0 <= (old self).owed_by(producer) - @owed_by(producer) <= work
+  }
 
   var left = work
   while left > 0 and @line.first() is some(first) {
     decreases @line.size + left
+    invariant every producer: Producer {
+      0 <= (old self).owed_by(producer) - @owed_by(producer) <= work - left
+    }
 
     left = @pay(first, left)
     if @owed_by(first) == 0 {
