@@ -8,6 +8,7 @@ pub module
 // Tasks may share a pacer, and a panic in a shared value ends the whole program.
 must only panic explicitly
 
+import ./parts/forecast { Forecast, Observation }
 import ./parts/ledger { Ledger }
 import ./parts/schedule { Schedule }
 import ./parts/units
@@ -16,6 +17,7 @@ pub type Space = units.Space
 pub type Work = units.Work
 pub type Producer = units.Producer
 pub type Totals = ledger.Totals
+pub type Outcome = forecast.Outcome
 
 // At 0 there would be no reserve, and at 100 nothing else.
 pub type ReservePercent = Int where 1 <= it <= 99
@@ -62,13 +64,19 @@ type Cycle { schedule: Schedule, work: Work = 0, background_work: Work = 0 }
 pub port type Pacer {
   pub readonly limit: Space,
   pub readonly used: Space,
-  reserve: Space,
-  expected: Work,
-  worst: Work,
+  forecast: Forecast,
   books: Ledger = Ledger(),
   cycle: Cycle? = none,
+  // Whether a new cycle would have anything to look at that the last one didn't. Without this, a
+  // quiet program that's over its trigger would clean forever.
+  has_new_mess: Bool,
+  // The largest refused request that's still short of room, and hasn't had a cycle started for it.
+  refused: Space = 0,
 }
-  claim @used <= @limit
+  claim @used <= @limit and @forecast.goal <= @limit
+  claim every pub method {
+    @limit == old @limit and @forecast.worst >= old @forecast.worst
+  }
   claim every producer: Producer { @credit() == 0 or @owed_by(producer) == 0 }
   claim @is_running() or (@credit() == 0 and @totals().owed == 0)
 
@@ -83,7 +91,7 @@ pub port type Pacer {
 
   // The schedule ends no later than the room does. One that began with no room has a single unit.
   claim if @cycle is some(running) {
-    running.schedule.work() >= @worst
+    running.schedule.work() >= @forecast.worst
       and running.schedule.left() <= max(@room(), 1 - running.schedule.consumed())
   }
 
@@ -94,10 +102,17 @@ pub fn Pacer.new(settings: Settings) -> Pacer fails OverLimit {
     result.limit == settings.limit and result.used == settings.used
   }
 
+  claim if succeeds { result.forecast.worst == settings.worst_work }
+
   Settings { limit, worst_work, expected_work, reserve_percent, used } = settings
   if used > limit { fail OverLimit { wanted: used, room: limit } }
   reserve = limit.mul_div(reserve_percent, 100, :ceiling) else never
-  Pacer { limit, used, reserve, expected: expected_work else worst_work, worst: worst_work }
+  Pacer {
+    limit,
+    used,
+    forecast: Forecast(limit - reserve, expected_work else worst_work, worst_work),
+    has_new_mess: used > 0,
+  }
 }
 
 // Asks for space, and returns all the work that the producer now owes. Call it before taking the
@@ -107,7 +122,7 @@ pub fn Pacer.consume(edit self, producer: Producer, amount: Space) -> Work fails
   spec charge = (old self).cost(producer, amount)
 
   claim fails == (old @used + amount > @limit)
-  claim if fails { identical(self, old self) }
+  claim if fails { identical(self, Pacer { ..old self, refused: @refused }) }
   claim if succeeds { @used == old @used + amount and result == @owed_by(producer) }
   claim if succeeds { @totals().charged == (old self).totals().charged + charge }
   claim if succeeds {
@@ -118,13 +133,22 @@ pub fn Pacer.consume(edit self, producer: Producer, amount: Space) -> Work fails
     other == producer or @owed_by(other) == (old self).owed_by(other)
   }
 
+  // Cleanup is called for by reaching the trigger, or by a refusal that it could lift.
+  claim if succeeds and amount > 0 and @used >= @trigger() { @is_running() or @should_start() }
+  claim if fails and amount <= @limit { @is_running() or @should_start() }
+
   // By the time the last of the space goes, the worst case is either done or owed.
   claim if succeeds and amount > 0 and @room() == 0 and @is_running() {
-    @work_done() + @totals().owed >= @worst
+    @work_done() + @totals().owed >= @forecast.worst
   }
 
-  if amount > @room() { fail OverLimit { wanted: amount, room: @room() } }
+  if amount > @room() {
+    if amount <= @limit { @refused = max(@refused, amount) }
+    fail OverLimit { wanted: amount, room: @room() }
+  }
+
   @used += amount
+  if amount > 0 { @has_new_mess = true }
   edit running = @cycle else return 0
   @books.charge(producer, running.schedule.consume(producer, amount))
   proof schedule.covers_the_worst(running.schedule)
@@ -136,20 +160,33 @@ pub fn Pacer.consume(edit self, producer: Producer, amount: Space) -> Work fails
 pub fn Pacer.release(edit self, freed: Space) fails BadReport {
   claim fails == (freed > old @used)
   claim @used == if succeeds { old @used - freed } else { old @used }
-  claim identical(self, Pacer { ..old self, used: @used })
+  claim identical(self, Pacer { ..old self, used: @used, refused: @refused })
+  claim if fails { identical(self, old self) }
 
   if freed > @used { fail :freed_more_than_used }
   @used -= freed
+  if @refused <= @room() { @refused = 0 }
 }
 
-// Reports that a cycle has begun. From here on, space costs work.
+// Whether it's time to start a cycle.
+pub fn Pacer.should_start(self) -> Bool {
+  not @is_running() and (@refused > 0 or (@has_new_mess and @used >= @trigger()))
+}
+
+// Reports that a cycle has begun, whether or not it was due. From here on, space costs work.
 pub fn Pacer.start_cycle(edit self) fails BadReport {
   claim fails == (old self).is_running()
   claim if fails { identical(self, old self) }
   claim @is_running() and @used == old @used
 
   if @is_running() { fail :cycle_running }
-  @cycle = Cycle { schedule: Schedule(@room(), @reserve, @expected, max(@worst, @expected)) }
+  reserve = @limit - @forecast.goal
+  @cycle = Cycle {
+    schedule: Schedule(@room(), reserve, @forecast.expected, @forecast.work_to_cover()),
+  }
+
+  @has_new_mess = false
+  @refused = 0
 }
 
 // Reports work done in the background. It pays producers' debts first, and the rest is credit.
@@ -180,7 +217,7 @@ pub fn Pacer.assist(edit self, producer: Producer, work: Work) -> ignorable Work
 }
 
 // Reports that the cycle has ended, and the space that this freed. All debts are forgiven.
-pub fn Pacer.end_cycle(edit self, freed: Space) fails BadReport {
+pub fn Pacer.end_cycle(edit self, outcome: Outcome, freed: Space) fails BadReport {
   claim succeeds == ((old self).is_running() and freed <= old @used)
   claim if fails { identical(self, old self) }
   claim if succeeds { not @is_running() and @used == old @used - freed }
@@ -188,15 +225,31 @@ pub fn Pacer.end_cycle(edit self, freed: Space) fails BadReport {
     @totals().forgiven == (old self).totals().forgiven + (old self).totals().owed
   }
 
-  if not @is_running() { fail :no_cycle }
-  if freed > @used { fail :freed_more_than_used }
-  @used -= freed
+  claim if succeeds { @expected_work() >= (old self).work_done() }
+
+  running = @cycle else fail :no_cycle
+  seen = Observation {
+    outcome,
+    work: running.work,
+    background_work: running.background_work,
+    consumed: running.schedule.consumed(),
+  }
+
+  @release(freed)
+  @forecast.learn(seen)
+  if outcome == :abandoned { @has_new_mess = true }
   @books.close_cycle()
   @cycle = none
 }
 
 // The most that can be consumed now.
 pub fn Pacer.room(self) -> Space { @limit - @used }
+
+// The space in use at which the next cycle is due.
+pub fn Pacer.trigger(self) -> Space { @forecast.trigger() }
+
+// The work that a cycle is expected to take.
+pub fn Pacer.expected_work(self) -> Work { @forecast.expected }
 
 pub fn Pacer.is_running(self) -> Bool { @cycle is not none }
 
@@ -229,6 +282,8 @@ spec fn Pacer.accepts(self, work: Work) -> Bool {
 // Every unit of the work has paid a debt or become credit, and nobody owes more for it.
 spec fn Pacer.has_counted(self, before: Pacer, work: Work) -> Bool {
   @work_done() == before.work_done() + work
+    and @totals().charged == before.totals().charged
+    and @totals().forgiven == before.totals().forgiven
     and @credit() - @totals().owed == before.credit() - before.totals().owed + work
     and every producer: Producer { @owed_by(producer) <= before.owed_by(producer) }
 }

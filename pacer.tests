@@ -59,7 +59,7 @@ test "what's owed at a cycle's end is forgiven" {
   var pacer = in_cycle()
   expect pacer.consume(ann, 100) == 50
   pacer.assist(ann, 20)
-  pacer.end_cycle(freed: 350)
+  pacer.end_cycle(:completed, freed: 350)
   expect pacer.totals() == Totals { charged: 50, paid: 20, forgiven: 30, owed: 0 }
   expect pacer.used == 250 and pacer.consume(ann, 100) == 0
 }
@@ -73,12 +73,67 @@ test "refused space isn't charged for" {
 test "reports that make no sense are rejected" {
   var pacer = in_cycle()
   expect pacer.start_cycle() fails :cycle_running
-  expect pacer.end_cycle(freed: 501) fails :freed_more_than_used
+  expect pacer.end_cycle(:completed, freed: 501) fails :freed_more_than_used
   pacer.background_work(Int.max_value())
   expect pacer.background_work(1) fails :too_much_work
   expect pacer.assist(ann, 1) fails :too_much_work
-  pacer.end_cycle(freed: 500)
+  pacer.end_cycle(:completed, freed: 500)
   expect pacer.background_work(1) fails :no_cycle
   expect pacer.assist(ann, 1) fails :no_cycle
-  expect pacer.end_cycle(freed: 0) fails :no_cycle
+  expect pacer.end_cycle(:completed, freed: 0) fails :no_cycle
+}
+
+// Its goal is 900, so its first trigger is 450.
+fn idle() -> Pacer { Pacer(Settings { limit: 1000, worst_work: 1000 }) }
+
+test "a cycle is due at the trigger" {
+  var pacer = idle()
+  _ = pacer.consume(ann, 449)
+  expect not pacer.should_start()
+  _ = pacer.consume(ann, 1)
+  expect pacer.should_start()
+  pacer.start_cycle()
+  _ = pacer.consume(ann, 1)
+  expect not pacer.should_start()
+}
+
+test "help from producers counts as work, but not as background speed" {
+  var pacer = in_cycle()
+  pacer.background_work(100)
+  pacer.assist(ann, pacer.consume(ann, 320))
+  pacer.end_cycle(:completed, freed: 700)
+  expect pacer.expected_work() == 160 and pacer.trigger() == 900 - 640
+}
+
+test "a cycle that freed nothing isn't repeated until there's a reason" {
+  var pacer = Pacer(Settings { limit: 1000, worst_work: 1000, used: 950 })
+  expect pacer.should_start()
+  pacer.start_cycle()
+  pacer.end_cycle(:abandoned, freed: 0)
+  expect pacer.should_start()
+  pacer.start_cycle()
+  pacer.end_cycle(:completed, freed: 0)
+  expect not pacer.should_start()
+  _ = pacer.consume(ann, 1)
+  expect pacer.should_start()
+}
+
+test "a refusal below the trigger calls for one cycle, if the request could ever fit" {
+  var pacer = idle()
+  _ = pacer.consume(ann, 100)
+  expect pacer.consume(ann, 1001) fails OverLimit { .. }
+  expect not pacer.should_start()
+  expect pacer.consume(ann, 1000) fails OverLimit { .. }
+  expect pacer.should_start()
+  pacer.start_cycle()
+  pacer.end_cycle(:completed, freed: 0)
+  expect not pacer.should_start()
+}
+
+test "a refusal during a cycle calls for another, unless this one makes room" {
+  var pacer = in_cycle()
+  expect pacer.consume(ann, 900) fails OverLimit { .. }
+  freed = each(399, 400)
+  pacer.end_cycle(:completed, freed)
+  expect pacer.should_start() == (freed == 399)
 }
