@@ -1,0 +1,125 @@
+// Checks the rules from outside, against counts that a user could keep.
+
+import cores
+import pacer { OverLimit, Outcome, Pacer, Settings, Space, Work }
+
+type Who = Int where 0 <= it <= 2
+
+type Step =
+  | consume(Who, Space)
+  | release(Space)
+  | start
+  | background(Work)
+  | assist(Who, Work)
+  | end(Outcome, Space)
+
+// Takes the steps, with each number passed through `scale`, and checks the books after each.
+fn audit(settings: Settings, steps: [Step], scale: fn(Int) -> Int) {
+  var pacing = Pacer(settings), used = settings.used
+  var forgiven: i128 = 0, done: i128 = 0, lapsed: i128 = 0
+  pacing.start_cycle()
+  for step in steps {
+    owed_before = debts(pacing)
+    {
+      match step {
+        :consume(who, space) => if scale(space) > settings.limit - used {
+          expect pacing.consume(who, scale(space)) fails OverLimit { .. }
+        } else {
+          used += scale(space)
+          owed = pacing.consume(who, scale(space))
+          expect owed == pacing.owed_by(who)
+        }
+        :release(space) => {
+          pacing.release(scale(space))
+          used -= scale(space)
+        }
+        :start => pacing.start_cycle()
+        :background(work) => {
+          pacing.background_work(scale(work))
+          done += scale(work)
+        }
+        :assist(who, work) => {
+          pacing.assist(who, scale(work))
+          done += scale(work)
+        }
+        :end(outcome, freed) => {
+          credit = pacing.credit()
+          pacing.end_cycle(outcome, scale(freed))
+          used -= scale(freed)
+          forgiven += owed_before
+          lapsed += credit
+        }
+      }
+    } catch pacer.BadReport(_) {}  // The counts weren't changed, so the pacer mustn't have been.
+
+    totals = pacing.totals()
+    expect pacing.used == used
+    expect totals.charged == totals.paid + totals.forgiven + totals.owed
+    expect totals.owed == debts(pacing) and totals.forgiven == forgiven
+    expect totals.paid == done - lapsed - pacing.credit()
+    expect pacing.credit() == 0 or totals.owed == 0
+  }
+}
+
+fn debts(pacing: Pacer) -> i128 {
+  i128(pacing.owed_by(0)) + pacing.owed_by(1) + pacing.owed_by(2)
+}
+
+test "the books balance with small numbers" (limit: u8, worst: u8, steps: List<Step>) {
+  audit(Settings { limit, worst_work: worst }, steps, number => number % 40)
+}
+
+test "the books balance with any numbers" (settings: Settings, steps: List<Step>) {
+  if settings.used > settings.limit {
+    expect Pacer(settings) fails OverLimit { .. }
+  } else {
+    audit(settings, steps, number => number)
+  }
+}
+
+test "the totals can outgrow an Int" {
+  most = Int.max_value()
+  var pacing = Pacer(Settings { limit: most, worst_work: most })
+  for _ in 0..3 {
+    pacing.start_cycle()
+    expect pacing.consume(0, most) == most
+    pacing.end_cycle(:abandoned, freed: most)
+  }
+
+  expect pacing.totals().forgiven == i128(most) * 3
+}
+
+locked port Pacing = Pacer
+
+test "producers and a cleaner can share a pacer between cores" {
+  simulate(only: [], () => {
+    // Every unit of space costs 1: 500 over the runway, and 500 over the reserve.
+    settings = Settings { limit: 1000, worst_work: 1000, expected_work: 500, reserve_percent: 50 }
+    with Pacing = Pacer(settings) {
+      Pacing.start_cycle()
+      granted = cores.map([0, 1, 2, 3], who => if who == 0 { clean() } else { produce(who) })
+      expect granted.sum() == 1000 and Pacing.room() == 0
+
+      totals = Pacing.totals()
+      expect totals.charged == 1000 and totals.paid == 1000 and totals.owed == 0
+      expect Pacing.work_done() == 1000 + Pacing.credit()
+    }
+  })
+}
+
+// Each of these returns the space that it got. The three producers ask for 1200 in all.
+fn produce(who: Int) -> Int {
+  var granted = 0
+  for _ in 0..4 {
+    owed = Pacing.consume(who, 100) catch OverLimit(_) { continue }
+    expect Pacing.assist(who, owed) == 0
+    granted += 100
+  }
+
+  granted
+}
+
+fn clean() -> Int {
+  for _ in 0..4 { Pacing.background_work(70) }
+  0
+}
