@@ -1,0 +1,101 @@
+// Runs whole cycles with producers that do as they're asked, to see that the pacing works.
+
+import pacer { Pacer, Settings }
+
+// In each tick of a cycle, the background does `speed` of work and a producer takes `bite` of
+// space. A cycle frees all that was in use at its start, apart from `live`.
+data Load { work: Int, speed: Int, bite: Int, live: Int, frees_as_it_goes: Bool = false }
+
+data Run { helped: Int, peak: Int }
+
+// A refusal fails the test, since nothing catches it.
+fn run_cycle(edit pacing: Pacer, load: Load) -> Run {
+  while not pacing.should_start() { expect pacing.consume(0, load.bite) == 0 }
+
+  pacing.start_cycle()
+  garbage = max(pacing.used - load.live, 0)
+  var left = load.work, freed = 0, helped = 0, peak = pacing.used, producer = 0
+  while left > 0 {
+    step = min(load.speed, left)
+    pacing.background_work(step)
+    left -= step
+    if left == 0 { break }
+
+    help = min(pacing.consume(producer, load.bite), left)
+    pacing.assist(producer, help)
+    left -= help
+    helped += help
+    peak = max(peak, pacing.used)
+    producer = (producer + 1) % 3
+
+    if load.frees_as_it_goes {
+      freed_by_now = garbage * (load.work - left) / load.work
+      pacing.release(freed_by_now - freed)
+      freed = freed_by_now
+    }
+  }
+
+  pacing.end_cycle(:completed, garbage - freed)
+  Run { helped, peak }
+}
+
+// Returns the last of enough cycles for the pacer to settle.
+fn settle(edit pacing: Pacer, load: Load) -> Run {
+  for _ in 0..40 { _ = run_cycle(edit pacing, load) }
+  run_cycle(edit pacing, load)
+}
+
+const goal = 90_000
+const usual = Load { work: 20_000, speed: 200, bite: 100, live: 20_000 }
+
+fn fresh() -> Pacer { Pacer(Settings { limit: 100_000, worst_work: 100_000 }) }
+
+test "a steady load settles with no help, and doesn't start much earlier than it must" {
+  var pacing = fresh()
+  load = Load { ..usual, speed: each(80, 200, 400) }
+  run = settle(edit pacing, load)
+  needed = load.work / load.speed * load.bite
+  expect run.helped == 0 and run.peak <= goal
+  expect needed <= goal - pacing.trigger() <= needed * 5 / 4
+}
+
+test "the trigger follows a slower background in one cycle, and comes back" {
+  var pacing = fresh()
+  _ = settle(edit pacing, usual)
+  settled = pacing.trigger()
+
+  slow = Load { ..usual, speed: 80 }
+  expect run_cycle(edit pacing, slow).helped > 0
+  expect pacing.trigger() < settled
+  expect run_cycle(edit pacing, slow).helped == 0
+
+  _ = settle(edit pacing, usual)
+  expect pacing.trigger() == settled
+}
+
+test "a background that can't keep up doesn't let usage creep into the reserve" {
+  var pacing = fresh()
+  run = settle(edit pacing, Load {
+    ..usual,
+    speed: each(0, 5),
+    frees_as_it_goes: each(false, true),
+  })
+
+  expect run.helped > 0 and run.peak <= goal
+}
+
+test "a worst case that comes as a surprise still ends within the limit" {
+  var pacing = fresh()
+  _ = settle(edit pacing, Load { ..usual, work: each(0, 1, 20_000) })
+  run = run_cycle(edit pacing, Load { ..usual, work: 100_000, speed: each(0, 5) })
+  expect run.peak > goal
+}
+
+type Brief { work: u8, speed: u8 }
+
+test "no cycle that starts with room runs out of it" (limit: u8, cycles: List<Brief>) {
+  var pacing = Pacer(Settings { limit: Int(limit) + 2, worst_work: 255 })
+  for cycle in cycles {
+    _ = run_cycle(edit pacing, Load { work: cycle.work, speed: cycle.speed % 8, bite: 1, live: 0 })
+  }
+}
