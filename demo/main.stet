@@ -1,0 +1,77 @@
+// A log compactor that uses the package. Two writers append keys to a log, and a compaction reads
+// through the old entries and keeps one for each key. A unit of space is an entry, and a unit of
+// work is reading one. Partway through, the background compactor slows down for a while.
+import pacer { OverLimit, Pacer, Producer, Settings, Work }
+import random
+
+const capacity = 10_000
+
+type Compaction { end: Size, position: Size = 0, kept: Set<Int> = Set(), helped: Int = 0 }
+type Store { pacing: Pacer, log: List<Int> = [], compaction: Compaction? = none }
+
+fn Store.append(edit self, writer: Producer, keys: [Int]) {
+  owed = @pacing.consume(writer, keys.size)
+  @log.extend(keys)
+  if owed > 0 and edit @compaction is some(compaction) {
+    done = compaction.advance(@log, owed)
+    @pacing.assist(writer, done)
+    compaction.helped += done
+    @end_if_done()
+  }
+}
+
+fn Store.run_background(edit self, budget: Work) {
+  if @pacing.should_start() {
+    @pacing.start_cycle()
+    @compaction = Compaction { end: @log.size }
+  }
+
+  edit compaction = @compaction else return
+  @pacing.background_work(compaction.advance(@log, budget))
+  @end_if_done()
+}
+
+// Returns the work done, which is less than the budget if the compaction reaches its end.
+fn Compaction.advance(edit self, log: [Int], budget: Work) -> Work {
+  count = min(budget, @end - @position)
+  @kept.extend(log[@position..@position + count])
+  @position += count
+  count
+}
+
+// Whoever does the last of the work ends the cycle, so that nobody is charged for a finished one.
+fn Store.end_if_done(edit self) {
+  compaction = @compaction else return
+  if compaction.position < compaction.end { return }
+
+  peak = @log.size
+  @log = compaction.kept.keys() + @log[compaction.end..]
+  @pacing.end_cycle(:completed, freed: peak - @log.size)
+  row = [compaction.end, peak, compaction.helped, @pacing.trigger()]
+  Console.print(row.map(number => "{number}".pad_start(14)).join(""))
+  @compaction = none
+}
+
+fn main() {
+  var store = Store { pacing: Pacer(Settings { limit: capacity, worst_work: capacity }) }
+  var rng = random.new(1)
+  headings = ["started at", "ended at", "writers' work", "next trigger"]
+  Console.print(headings.map(heading => heading.pad_start(14)).join(""))
+
+  for (speed, ticks) in [(20, 8000), (1, 2500), (20, 8000)] {
+    Console.print("The background reads {speed} for every 4 written:")
+    for _ in 0..ticks {
+      store.run_background(speed)
+      for (writer, batch) in [(1, 1), (2, 3)] {
+        store.append(writer, List.filled_by(batch, _ => rng.below(2000))) catch OverLimit(refusal) {
+          Console.print("Writer {writer} was refused: {refusal}")
+        }
+      }
+    }
+  }
+
+  totals = store.pacing.totals()
+  Console.print(
+    "{totals.charged} charged = {totals.paid} paid + {totals.forgiven} forgiven + {totals.owed} owed"
+  )
+}
