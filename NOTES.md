@@ -18,3 +18,22 @@
 6. The trigger moves earlier when background cleanup needed more room, and later when it needed less.
 
 ## Other rules
+- Credit lapses at a cycle's end, so every cycle begins with none.
+- Spare work pays debtors in the order they fell into debt. One that pays for itself keeps its place
+  until its turn comes. Work that a producer does beyond its own debt is spare work too.
+- Debt never causes a refusal. Only the limit does.
+- Prices are fixed when a cycle starts, and a release doesn't lower them. Once a cycle has consumed
+  all the room that it began with, its worst case has been charged, and released space is free.
+- A cycle's reserve is at most half of the room that it starts with. With a room of 0 or 1, the first
+  unit consumed is charged the whole worst case.
+- The worst case that's priced is the largest of `worst_work`, the longest cycle so far, and twice
+  the expected work.
+- The first trigger is half the goal, and no trigger is later than 95% of it. After a cycle in which
+  producers consumed space and did all the work, the trigger is 0.
+- The first completed cycle replaces the guess at the work. After that the estimate rises to a
+  longer cycle at once, and falls a quarter of the way to a shorter one. The distance from the
+  trigger to the goal rises and falls in the same way.
+- An abandoned cycle can only raise the expected work and move the trigger earlier.
+- Over the trigger, another cycle is due only if something was consumed since the last one began, or
+  that one was abandoned. A cycle may be started when it isn't due.
+- A refused request no larger than the limit makes one cycle due, unless room for it is freed first.
