@@ -74,7 +74,7 @@ could do that work alone with a quarter to spare. It believes bad news at once, 
 - If the last of the space is consumed during a cycle, then at least `worst_work` has been done or
   is owed. Doing it is up to the producers, and a large request may be refused before that point.
 - The expected work is never less than the last cycle took.
-- Reaching the trigger between cycles makes one due, as does a refusal that cleanup could lift.
+- Consuming up to the trigger between cycles makes one due, as does a refusal that cleanup could lift.
 - No arithmetic overflows. A negative amount is the caller's mistake, and panics at the call. The
   one other panic, a check of the lifetime total, would take 2^64 charges of the largest size.
 

@@ -265,6 +265,9 @@ pub fn Pacer.work_done(self) -> Work { @cycle?.work else 0 }
 pub fn Pacer.totals(self) -> Totals {
   claim result.charged == result.paid + result.forgiven + result.owed
   claim result.paid >= 0 and result.forgiven >= 0 and result.owed >= 0
+  claim result.charged == @books.charged
+    and result.paid == @books.paid
+    and result.owed == @books.owed
 
   @books.totals()
 }

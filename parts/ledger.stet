@@ -27,6 +27,7 @@ pub fn Ledger.new() -> Ledger { Ledger {} }
 
 pub fn Ledger.owed_by(self, producer: Producer) -> Work {
   claim result <= @owed
+  claim result == if @debts.has(producer) { @debts[producer] } else { 0 }
 
   @debts.get(producer) else 0
 }
@@ -41,6 +42,7 @@ pub fn Ledger.charge(edit self, producer: Producer, work: Work) {
 
   spec shortfall = max(work - old @credit, 0)
 
+  claim never panics except [total_is_full]
   claim @charged == old @charged + work and @forgiven == old @forgiven
   claim @credit == max(old @credit - work, 0) and @owed == old @owed + shortfall
   claim @owed_by(producer) == (old self).owed_by(producer) + shortfall
@@ -49,7 +51,7 @@ pub fn Ledger.charge(edit self, producer: Producer, work: Work) {
   }
 
   covered = min(work, @credit)
-  @charged = @charged.checked_add(work) else panic("it takes 2^64 charges to fill an i128")
+  @charged = @charged.checked_add(work) else total_is_full()
   @credit -= covered
   @paid += covered
   if covered == work { return }
@@ -59,10 +61,13 @@ pub fn Ledger.charge(edit self, producer: Producer, work: Work) {
   @owed += work - covered
 }
 
+fn total_is_full() -> never { panic("it takes 2^64 charges to fill an i128") }
+
 // Pays a producer's own debt with work that it did, and returns the work that's left over.
 pub fn Ledger.pay(edit self, producer: Producer, work: Work) -> Work {
   spec applied = min(work, (old self).owed_by(producer))
 
+  claim never panics
   claim result == work - applied and @owed == old @owed - applied
   claim @charged == old @charged and @forgiven == old @forgiven and @credit == old @credit
   claim @owed_by(producer) == (old self).owed_by(producer) - applied
@@ -82,6 +87,7 @@ pub fn Ledger.pay(edit self, producer: Producer, work: Work) -> Work {
 pub fn Ledger.earn(edit self, work: Work) {
   require work <= Int.max_value() - @credit
 
+  claim terminates
   claim @credit - @owed == old @credit - old @owed + work
   claim @charged == old @charged and @forgiven == old @forgiven
   claim every producer: Producer {

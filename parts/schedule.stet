@@ -143,7 +143,7 @@ pub proof fn covers_the_worst(schedule: Schedule) {
   claim if schedule.left() == 0 { schedule.charged() >= schedule.work() }
 
   keeps_pace(schedule.runway)
-  keeps_pace(schedule.reserve)
+  keeps_pace(schedule.reserve)  // Each stretch covers its own part of the work.
 }
 
 proof fn keeps_pace(stretch: Stretch) {
