@@ -137,3 +137,65 @@ test "a refusal during a cycle calls for another, unless this one makes room" {
   pacer.end_cycle(:completed, freed)
   expect pacer.should_start() == (freed == 399)
 }
+
+test "a smaller refusal doesn't hide a larger one that still doesn't fit" {
+  var pacer = in_cycle()
+  for amount in each([900, 600], [600, 900]) {
+    expect pacer.consume(ann, amount) fails OverLimit { .. }
+  }
+
+  pacer.end_cycle(:completed, freed: 200)
+  expect pacer.room() == 700 and pacer.used < pacer.trigger()
+  expect pacer.should_start()
+  pacer.release(200)
+  expect not pacer.should_start()
+}
+
+test "a request for nothing gives a quiet program no reason to clean again" {
+  var pacer = Pacer(Settings { limit: 1000, worst_work: 1000, used: 950 })
+  pacer.start_cycle()
+  expect pacer.consume(ann, 0) == 0
+  pacer.end_cycle(:completed, freed: 0)
+  expect pacer.consume(ann, 0) == 0
+  expect pacer.used >= pacer.trigger() and not pacer.should_start()
+}
+
+test "a short cycle lowers the forecast only if it was completed" {
+  var pacer = in_cycle()
+  pacer.background_work(10)
+  expect pacer.consume(ann, 2) == 0
+  (outcome, expected, trigger) = each((Outcome.completed, 10, 552), (Outcome.abandoned, 200, 450))
+  pacer.end_cycle(outcome, freed: 0)
+  expect pacer.expected_work() == expected and pacer.trigger() == trigger
+}
+
+test "a producer's spare work isn't background speed either" {
+  var pacer = in_cycle()
+  pacer.background_work(40)
+  pacer.assist(ann, 160)
+  expect pacer.consume(ann, 100) == 0
+  pacer.end_cycle(:completed, freed: 0)
+  expect pacer.expected_work() == 200 and pacer.trigger() == 900 - 625
+}
+
+test "the reserve isn't free once the worst case has proved too low" {
+  var pacer = Pacer(Settings { limit: 1000, worst_work: 100, used: 500 })
+  pacer.start_cycle()
+  pacer.background_work(400)
+  pacer.end_cycle(:completed, freed: 0)
+
+  pacer.start_cycle()
+  expect pacer.consume(ann, 400) == 400
+  expect pacer.consume(bob, 100) == 400
+}
+
+test "failures say what was wrong" {
+  refusal = OverLimit { wanted: 7, room: 3 }
+  expect "{refusal}" == "wanted 7 of space, but the limit leaves room for 3"
+  expect BadReport.all.map(report => "{report}") == [
+    "no cleanup cycle is running",
+    "a cleanup cycle is running already",
+    "more space was freed than was in use",
+    "the work of one cycle doesn't fit in an Int",
+  ]
+}
