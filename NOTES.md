@@ -33,6 +33,8 @@
 - The first completed cycle replaces the guess at the work. After that the estimate rises to a
   longer cycle at once, and falls a quarter of the way to a shorter one. The distance from the
   trigger to the goal rises and falls in the same way.
+- The room that the background needed is judged by all that producers consumed during the cycle,
+  even space that was released and consumed again.
 - An abandoned cycle can only raise the expected work and move the trigger earlier.
 - Over the trigger, another cycle is due only if something was consumed since the last one began, or
   that one was abandoned. A cycle may be started when it isn't due.

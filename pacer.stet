@@ -58,7 +58,14 @@ BadReport is Shown {
   }
 }
 
-type Cycle { schedule: Schedule, work: Work = 0, background_work: Work = 0 }
+type Cycle {
+  schedule: Schedule,
+  work: Work = 0,
+  background_work: Work = 0,
+  // Releases let this outgrow the room that the schedule prices. It stops at the largest Int, which
+  // loses nothing, since the forecast treats all amounts from the goal up alike.
+  consumed: Space = 0,
+}
   claim @background_work <= @work
 
 pub port type Pacer {
@@ -150,6 +157,7 @@ pub fn Pacer.consume(edit self, producer: Producer, amount: Space) -> Work fails
   @used += amount
   if amount > 0 { @has_new_mess = true }
   edit running = @cycle else return 0
+  running.consumed = running.consumed.saturating_add(amount)
   @books.charge(producer, running.schedule.consume(producer, amount))
   proof schedule.covers_the_worst(running.schedule)
   @books.owed_by(producer)
@@ -232,7 +240,7 @@ pub fn Pacer.end_cycle(edit self, outcome: Outcome, freed: Space) fails BadRepor
     outcome,
     work: running.work,
     background_work: running.background_work,
-    consumed: running.schedule.consumed(),
+    consumed: running.consumed,
   }
 
   @release(freed)

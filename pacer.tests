@@ -178,6 +178,31 @@ test "a producer's spare work isn't background speed either" {
   expect pacer.expected_work() == 200 and pacer.trigger() == 900 - 625
 }
 
+test "space that's released and consumed again counts as room that the background needed" {
+  var pacer = Pacer(Settings { limit: 1000, worst_work: 1000, used: 990 })
+  pacer.start_cycle()
+  pacer.background_work(100)
+  pacer.release(600)
+  _ = pacer.consume(ann, 600)
+  pacer.assist(ann, 900)
+  pacer.end_cycle(:completed, freed: 0)
+  expect pacer.trigger() == 0
+}
+
+test "a cycle can consume more space than an Int holds" {
+  most = Int.max_value()
+  var pacer = Pacer(Settings { limit: most, worst_work: 10 })
+  pacer.start_cycle()
+  pacer.background_work(20)
+  for _ in 0..3 {
+    expect pacer.consume(ann, most) == 0
+    pacer.release(most)
+  }
+
+  pacer.end_cycle(:completed, freed: 0)
+  expect pacer.trigger() == 0
+}
+
 test "the reserve isn't free once the worst case has proved too low" {
   var pacer = Pacer(Settings { limit: 1000, worst_work: 100, used: 500 })
   pacer.start_cycle()

@@ -97,9 +97,6 @@ pub fn Schedule.consume(edit self, producer: Producer, amount: Space) -> Work {
   @runway.consume(producer, on_runway) + @reserve.consume(producer, in_reserve)
 }
 
-// The part of the room that has been consumed.
-pub fn Schedule.consumed(self) -> Space { @runway.consumed + @reserve.consumed }
-
 // The claims are written in terms of the definitions below, which are never compiled.
 
 // The work in proportion to the space taken, rounded up.
@@ -127,6 +124,9 @@ spec fn Stretch.cost(self, producer: Producer, amount: Int) -> Int {
 pub spec fn Schedule.cost(self, producer: Producer, amount: Int) -> Int {
   @runway.cost(producer, amount) + @reserve.cost(producer, max(amount - @runway.left(), 0))
 }
+
+// The part of the room that has been consumed.
+pub spec fn Schedule.consumed(self) -> Int { @runway.consumed + @reserve.consumed }
 
 pub spec fn Schedule.left(self) -> Int { @runway.left() + @reserve.left() }
 
