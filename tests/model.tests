@@ -1,0 +1,266 @@
+// Compares the pacer with a slow, plain version of the rules in README.md and NOTES.md. The model
+// shares no code with the package, and must stay that way.
+
+import pacer { BadReport, Outcome, OverLimit, Pacer, ReservePercent, Settings, Totals }
+import random
+
+type Who = Int where 0 <= it <= 2
+
+type Step =
+  | consume(Who, u8)
+  | release(u8)
+  | start
+  | background(u8)
+  | assist(Who, u8)
+  | end(Outcome, u8)
+
+type Answer = done | owes(Int) | refused(OverLimit) | rejected(BadReport)
+
+type Cycle {
+  room: Int,
+  // Who took each unit of space, in order.
+  takers: List<Who> = [],
+  background: Int = 0,
+  assisted: Int = 0,
+  credit: Int = 0,
+  debts: [Int; 3] = [0; 3],
+  line: List<Who> = [],
+}
+
+type Model {
+  limit: Int,
+  goal: Int,
+  used: Int,
+  trigger: Int,
+  worst: Int,
+  expected: Int,
+  has_mess: Bool,
+  has_completed: Bool = false,
+  refusals: List<Int> = [],
+  cycle: Cycle? = none,
+  charged: Int = 0,
+  paid: Int = 0,
+  forgiven: Int = 0,
+}
+
+fn Model.new(settings: Settings) -> Model {
+  goal = settings.limit * (100 - settings.reserve_percent) / 100
+  Model {
+    limit: settings.limit,
+    goal,
+    used: settings.used,
+    trigger: goal / 2,
+    worst: settings.worst_work,
+    expected: settings.expected_work else settings.worst_work,
+    has_mess: settings.used > 0,
+  }
+}
+
+fn Model.follow(edit self, step: Step) -> Answer {
+  match step {
+    :consume(who, amount) => return @consume(who, amount)
+    :release(freed) => {
+      if freed > @used { return :rejected(:freed_more_than_used) }
+      @free(freed)
+    }
+    :start => {
+      if @cycle is not none { return :rejected(:cycle_running) }
+      @cycle = Cycle { room: @limit - @used }
+      @has_mess = false
+      @refusals.clear()
+    }
+    :background(work) => {
+      edit cycle = @cycle else return :rejected(:no_cycle)
+      cycle.background += work
+      for _ in 0..work { @paid += cycle.spend_unit() }
+    }
+    :assist(who, work) => {
+      edit cycle = @cycle else return :rejected(:no_cycle)
+      cycle.assisted += work
+      own = min(Int(work), cycle.debts[who])
+      cycle.debts[who] -= own
+      @paid += own
+      for _ in own..work { @paid += cycle.spend_unit() }
+      return :owes(cycle.debts[who])
+    }
+    :end(outcome, freed) => {
+      cycle = @cycle else return :rejected(:no_cycle)
+      if freed > @used { return :rejected(:freed_more_than_used) }
+      @free(freed)
+      @learn(cycle, outcome)
+      @forgiven += cycle.debts.sum()
+      if outcome == :abandoned { @has_mess = true }
+      @cycle = none
+    }
+  }
+
+  :done
+}
+
+fn Model.consume(edit self, who: Who, amount: Int) -> Answer {
+  if @used + amount > @limit {
+    if amount <= @limit { @refusals.push(amount) }
+    return :refused(OverLimit { wanted: amount, room: @limit - @used })
+  }
+
+  @used += amount
+  if amount > 0 { @has_mess = true }
+  var cycle = @cycle else return :owes(0)
+  before = @bill(cycle, who)
+  cycle.takers.grow_by(amount, who)
+  for _ in before..@bill(cycle, who) {
+    @charged += 1
+    if cycle.credit > 0 {
+      cycle.credit -= 1
+      @paid += 1
+    } else {
+      cycle.debts[who] += 1
+      cycle.line.push_unique(who)
+    }
+  }
+
+  @cycle = cycle
+  :owes(cycle.debts[who])
+}
+
+// All that a producer has been charged in the cycle, worked out afresh.
+fn Model.bill(self, cycle: Cycle, who: Who) -> Int {
+  worst = max(@worst, 2 * @expected)
+  if cycle.room <= 1 {
+    return if cycle.takers.first() == who { worst } else { 0 }
+  }
+
+  reserve = min(@limit - @goal, cycle.room / 2)
+  runway = cycle.room - reserve
+  on_runway = cycle.takers.first_items(runway).count(taker => taker == who)
+  in_reserve = cycle.takers.first_items(cycle.room).count(taker => taker == who) - on_runway
+  (on_runway * @expected).ceil_div(runway) + (in_reserve * (worst - @expected)).ceil_div(reserve)
+}
+
+// Spends one unit of spare work, and returns how much debt it paid.
+fn Cycle.spend_unit(edit self) -> Int {
+  while @line.first() is some(first) {
+    payment = min(@debts[first], 1)
+    @debts[first] -= payment
+    if @debts[first] == 0 { _ = @line.remove(0) }
+    if payment > 0 { return payment }
+  }
+
+  @credit += 1
+  0
+}
+
+fn Model.free(edit self, freed: Int) {
+  @used -= freed
+  room = @limit - @used
+  @refusals.retain(amount => amount > room)
+}
+
+fn Model.learn(edit self, cycle: Cycle, outcome: Outcome) {
+  work = cycle.background + cycle.assisted
+  is_complete = outcome == :completed
+  @worst = max(@worst, work)
+  @expected = if is_complete and not @has_completed {
+    work
+  } else {
+    moved(@expected, work, outcome)
+  }
+
+  if is_complete { @has_completed = true }
+
+  needed = if cycle.takers.is_empty() or (is_complete and work == 0) {
+    0
+  } else if cycle.background == 0 {
+    @goal
+  } else {
+    (@expected * cycle.takers.size).ceil_div(cycle.background) * 5 / 4
+  }
+
+  wanted_trigger = (@goal - needed).clamp(0, @goal * 95 / 100)
+  @trigger = @goal - moved(@goal - @trigger, @goal - wanted_trigger, outcome)
+}
+
+fn moved(estimate: Int, seen: Int, outcome: Outcome) -> Int {
+  max(seen, if outcome == :completed { (3 * estimate + seen) / 4 } else { estimate })
+}
+
+fn call(edit pacing: Pacer, step: Step) -> Answer {
+  {
+    match step {
+      :consume(who, amount) => return :owes(pacing.consume(who, amount))
+      :release(freed) => pacing.release(freed)
+      :start => pacing.start_cycle()
+      :background(work) => pacing.background_work(work)
+      :assist(who, work) => return :owes(pacing.assist(who, work))
+      :end(outcome, freed) => pacing.end_cycle(outcome, freed)
+    }
+  } catch failure {
+    return match failure {
+      OverLimit(refusal) => :refused(refusal)
+      BadReport(report) => :rejected(report)
+    }
+  }
+
+  :done
+}
+
+fn expect_alike(pacing: Pacer, model: Model) {
+  cycle = model.cycle else Cycle { room: 0 }
+  is_called_for = not model.refusals.is_empty() or (model.has_mess and model.used >= model.trigger)
+  expect pacing.used == model.used and pacing.room() == model.limit - model.used
+  expect pacing.is_running() == (model.cycle is not none)
+  expect pacing.should_start() == (model.cycle is none and is_called_for)
+  expect pacing.trigger() == model.trigger and pacing.expected_work() == model.expected
+  expect pacing.work_done() == cycle.background + cycle.assisted
+  expect pacing.credit() == cycle.credit
+  for who, debt in cycle.debts { expect pacing.owed_by(who) == debt }
+  expect pacing.totals() == Totals {
+    charged: model.charged,
+    paid: model.paid,
+    forgiven: model.forgiven,
+    owed: cycle.debts.sum(),
+  }
+}
+
+data Setup { room: u8, used: u8, worst: u8, expected: u8?, reserve_percent: ReservePercent }
+
+fn compare(setup: Setup, steps: [Step]) {
+  settings = Settings {
+    limit: Int(setup.room) + setup.used,
+    used: setup.used,
+    worst_work: setup.worst,
+    expected_work: setup.expected.map(work => Int(work)),
+    reserve_percent: setup.reserve_percent,
+  }
+
+  var pacing = Pacer(settings), model = Model(settings)
+  expect_alike(pacing, model)
+  for step in steps {
+    expect call(edit pacing, step) == model.follow(step)
+    expect_alike(pacing, model)
+  }
+}
+
+test "the pacer agrees with a plain model" (setup: Setup, steps: List<Step>) {
+  compare(setup, steps)
+}
+
+// Generated lists are short, and seldom get through several cycles with debts and refusals in them.
+test "the pacer agrees with a plain model over long runs" (setup: Setup, seed: u32) {
+  var rng = random.new(seed)
+  compare(setup, List.filled_by(400, _ => any_step(edit rng)))
+}
+
+fn any_step(edit rng: random.Rng) -> Step {
+  who = rng.below(3)
+  amount = u8(rng.below([3, 30, 256][rng.below(3)]))
+  match rng.below(16) {
+    0..=5 => :consume(who, amount)
+    6 | 7 => :release(amount)
+    8 | 9 => :start
+    10 | 11 => :background(amount)
+    12 | 13 => :assist(who, amount)
+    14 => :end(:completed, amount)
+    else => :end(if who == 0 { :abandoned } else { :completed }, amount)
+  }
+}
