@@ -84,8 +84,33 @@ pub port type Pacer {
   claim every pub method {
     @limit == old @limit and @forecast.worst >= old @forecast.worst
   }
+
+  // What each call must leave alone. These cover a method that's added later, too.
+  claim every pub method except [consume, release, end_cycle] { @used == old @used }
+  claim every pub method except [consume] { @totals().charged == (old self).totals().charged }
+  claim every pub method except [end_cycle] {
+    @totals().forgiven == (old self).totals().forgiven and identical(@forecast, old @forecast)
+  }
+
+  claim every pub method except [start_cycle, end_cycle] {
+    @is_running() == (old self).is_running()
+  }
+
+  claim every pub method except [background_work, assist, end_cycle] {
+    @work_done() == (old self).work_done()
+  }
+
   claim every producer: Producer { @credit() == 0 or @owed_by(producer) == 0 }
   claim @is_running() or (@credit() == 0 and @totals().owed == 0)
+
+  // A refusal is remembered until a cycle starts for it or there's room for it, and no longer.
+  claim @refused == 0 or @room() < @refused <= @limit
+  claim every pub method except [start_cycle] {
+    @refused >= old @refused or old @refused <= @room()
+  }
+  claim every pub method except [consume] { @refused <= old @refused }
+
+  claim if @cycle is some(running) { @has_new_mess == (running.consumed > 0) }
 
   // Producers owe exactly as much as the work done is behind the schedule.
   claim if @cycle is some(running) {
@@ -110,6 +135,10 @@ pub fn Pacer.new(settings: Settings) -> Pacer fails OverLimit {
   }
 
   claim if succeeds { result.forecast.worst == settings.worst_work }
+  claim if succeeds { not result.is_running() and result.totals().charged == 0 }
+  claim if succeeds {
+    result.should_start() == (settings.used >= max(result.trigger(), 1))
+  }
 
   Settings { limit, worst_work, expected_work, reserve_percent, used } = settings
   if used > limit { fail OverLimit { wanted: used, room: limit } }
@@ -143,6 +172,16 @@ pub fn Pacer.consume(edit self, producer: Producer, amount: Space) -> Work fails
   // Cleanup is called for by reaching the trigger, or by a refusal that it could lift.
   claim if succeeds and amount > 0 and @used >= @trigger() { @is_running() or @should_start() }
   claim if fails and amount <= @limit { @is_running() or @should_start() }
+  claim @refused
+    == if fails and amount <= @limit { max(old @refused, amount) } else { old @refused }
+
+  // No other request calls for it.
+  claim if amount == 0 or amount > @limit { identical(self, old self) }
+  claim if succeeds and @used < @trigger() { @should_start() == (old self).should_start() }
+
+  claim if succeeds and @is_running() {
+    @consumed_in_cycle() == min((old self).consumed_in_cycle() + amount, Int.max_value())
+  }
 
   // By the time the last of the space goes, the worst case is either done or owed.
   claim if succeeds and amount > 0 and @room() == 0 and @is_running() {
@@ -172,12 +211,18 @@ pub fn Pacer.release(edit self, freed: Space) fails BadReport {
   claim if fails { identical(self, old self) }
 
   if freed > @used { fail :freed_more_than_used }
+  if @refused <= @room() + freed { @refused = 0 }
   @used -= freed
-  if @refused <= @room() { @refused = 0 }
 }
 
 // Whether it's time to start a cycle.
 pub fn Pacer.should_start(self) -> Bool {
+  claim if @is_running() {
+    not result
+  } else {
+    result == (@refused > @room() or (@has_new_mess and @used >= @trigger()))
+  }
+
   not @is_running() and (@refused > 0 or (@has_new_mess and @used >= @trigger()))
 }
 
@@ -186,6 +231,7 @@ pub fn Pacer.start_cycle(edit self) fails BadReport {
   claim fails == (old self).is_running()
   claim if fails { identical(self, old self) }
   claim @is_running() and @used == old @used
+  claim if succeeds { @refused == 0 and @consumed_in_cycle() == 0 }
 
   if @is_running() { fail :cycle_running }
   reserve = @limit - @forecast.goal
@@ -232,6 +278,15 @@ pub fn Pacer.end_cycle(edit self, outcome: Outcome, freed: Space) fails BadRepor
   claim if succeeds {
     @totals().forgiven == (old self).totals().forgiven + (old self).totals().owed
   }
+
+  // Another is due at once only for a refusal that still doesn't fit, or for mess that this one
+  // didn't deal with.
+  spec has_mess = outcome == :abandoned or (old self).consumed_in_cycle() > 0
+  claim if succeeds {
+    @should_start() == (old @refused > @room() or (has_mess and @used >= @trigger()))
+  }
+
+  claim if succeeds { @has_new_mess == has_mess }
 
   claim if succeeds { @expected_work() >= (old self).work_done() }
 
@@ -286,6 +341,8 @@ spec fn Pacer.cost(self, producer: Producer, amount: Space) -> Int {
   if @cycle is some(running) { running.schedule.cost(producer, amount) } else { 0 }
 }
 
+spec fn Pacer.consumed_in_cycle(self) -> Int { @cycle?.consumed else 0 }
+
 spec fn Pacer.accepts(self, work: Work) -> Bool {
   @is_running() and @work_done() + work <= Int.max_value()
 }
@@ -293,6 +350,7 @@ spec fn Pacer.accepts(self, work: Work) -> Bool {
 // Every unit of the work has paid a debt or become credit, and nobody owes more for it.
 spec fn Pacer.has_counted(self, before: Pacer, work: Work) -> Bool {
   @work_done() == before.work_done() + work
+    and @consumed_in_cycle() == before.consumed_in_cycle()
     and @totals().charged == before.totals().charged
     and @totals().forgiven == before.totals().forgiven
     and @credit() - @totals().owed == before.credit() - before.totals().owed + work
