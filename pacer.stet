@@ -100,6 +100,10 @@ pub port type Pacer {
     @work_done() == (old self).work_done()
   }
 
+  claim every pub method except [background_work, end_cycle] {
+    @background_done() == (old self).background_done()
+  }
+
   claim every producer: Producer { @credit() == 0 or @owed_by(producer) == 0 }
   claim @is_running() or (@credit() == 0 and @totals().owed == 0)
 
@@ -135,6 +139,13 @@ pub fn Pacer.new(settings: Settings) -> Pacer fails OverLimit {
   }
 
   claim if succeeds { result.forecast.worst == settings.worst_work }
+  claim if succeeds {
+    result.goal() == settings.limit * (100 - settings.reserve_percent) / 100
+      and result.trigger() == result.goal() / 2
+      and result.expected_work() == (settings.expected_work else settings.worst_work)
+      and result.forecast.is_guess
+  }
+
   claim if succeeds { not result.is_running() and result.totals().charged == 0 }
   claim if succeeds {
     result.should_start() == (settings.used >= max(result.trigger(), 1))
@@ -231,7 +242,9 @@ pub fn Pacer.start_cycle(edit self) fails BadReport {
   claim fails == (old self).is_running()
   claim if fails { identical(self, old self) }
   claim @is_running() and @used == old @used
-  claim if succeeds { @refused == 0 and @consumed_in_cycle() == 0 }
+  claim if succeeds {
+    @refused == 0 and @consumed_in_cycle() == 0 and @background_done() == 0
+  }
 
   if @is_running() { fail :cycle_running }
   reserve = @limit - @forecast.goal
@@ -247,6 +260,7 @@ pub fn Pacer.start_cycle(edit self) fails BadReport {
 pub fn Pacer.background_work(edit self, work: Work) fails BadReport {
   claim succeeds == (old self).accepts(work)
   claim if succeeds { @has_counted(old self, work) } else { identical(self, old self) }
+  claim if succeeds { @background_done() == (old self).background_done() + work }
 
   edit running = @cycle else fail :no_cycle
   running.work = running.work.checked_add(work) else fail :too_much_work
@@ -288,7 +302,41 @@ pub fn Pacer.end_cycle(edit self, outcome: Outcome, freed: Space) fails BadRepor
 
   claim if succeeds { @has_new_mess == has_mess }
 
-  claim if succeeds { @expected_work() >= (old self).work_done() }
+  // The forecast learns from just what was reported.
+  spec work = (old self).work_done()
+  spec background_work = (old self).background_done()
+  spec consumed = (old self).consumed_in_cycle()
+  spec reported = Observation { outcome, work, background_work, consumed }
+  claim if succeeds { @forecast.has_learned(old @forecast, reported) }
+
+  claim if succeeds { @expected_work() >= work }
+
+  // Giving up on a cycle never makes the pacer less careful.
+  spec old_trigger = (old self).trigger()
+  claim if outcome == :abandoned {
+    @expected_work() >= (old self).expected_work() and @trigger() <= old_trigger
+  }
+
+  // Alone, the background needs `work * consumed / background_work` of space. If that's more than
+  // the old trigger left before the goal, the trigger moves earlier, and far enough.
+  spec old_runway = (old self).goal() - old_trigger
+  claim if succeeds and work * consumed > old_runway * background_work {
+    @trigger() < old_trigger or @trigger() == 0
+  }
+
+  claim if succeeds and work > 0 and @trigger() > 0 {
+    (@goal() - @trigger()) * background_work >= @expected_work() * consumed
+  }
+
+  // If it needs less, even with a unit for rounding and a quarter to spare, the trigger moves
+  // later.
+  claim if succeeds and (old @forecast).had_room_to_spare(reported) {
+    if outcome == :completed and old_trigger < @goal() * 95 / 100 {
+      @trigger() > old_trigger
+    } else {
+      @trigger() == old_trigger
+    }
+  }
 
   running = @cycle else fail :no_cycle
   seen = Observation {
@@ -309,7 +357,11 @@ pub fn Pacer.end_cycle(edit self, outcome: Outcome, freed: Space) fails BadRepor
 pub fn Pacer.room(self) -> Space { @limit - @used }
 
 // The space in use at which the next cycle is due.
-pub fn Pacer.trigger(self) -> Space { @forecast.trigger() }
+pub fn Pacer.trigger(self) -> Space {
+  claim result == @goal() - @forecast.runway and result <= @goal() * 95 / 100
+
+  @forecast.trigger()
+}
 
 // The work that a cycle is expected to take.
 pub fn Pacer.expected_work(self) -> Work { @forecast.expected }
@@ -341,7 +393,11 @@ spec fn Pacer.cost(self, producer: Producer, amount: Space) -> Int {
   if @cycle is some(running) { running.schedule.cost(producer, amount) } else { 0 }
 }
 
-spec fn Pacer.consumed_in_cycle(self) -> Int { @cycle?.consumed else 0 }
+spec fn Pacer.goal(self) -> Space { @forecast.goal }
+
+spec fn Pacer.consumed_in_cycle(self) -> Space { @cycle?.consumed else 0 }
+
+spec fn Pacer.background_done(self) -> Work { @cycle?.background_work else 0 }
 
 spec fn Pacer.accepts(self, work: Work) -> Bool {
   @is_running() and @work_done() + work <= Int.max_value()

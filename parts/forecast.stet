@@ -16,7 +16,8 @@ pub type Forecast {
   pub readonly worst: Work,
   pub readonly is_guess: Bool = true,
 }
-  claim @runway <= @goal
+  // The trigger is no later than 95% of the goal.
+  claim @runway <= @goal <= 20 * @runway
 
 pub fn Forecast.new(goal: Space, expected: Work, worst: Work) -> Forecast {
   Forecast { goal, runway: goal.ceil_div(2), expected, worst }
@@ -47,9 +48,15 @@ pub fn Forecast.learn(edit self, seen: Observation) {
     or @runway * seen.background_work >= @expected * seen.consumed
 
   // A runway that was longer than needed gets shorter, so cleanup doesn't stay too eager.
-  claim if seen.outcome == :completed {
-    @runway == needed_runway(seen, @expected, @goal) or @runway < old @runway
+  claim if (old self).had_room_to_spare(seen) {
+    if seen.outcome == :completed and old @runway > @goal.ceil_div(20) {
+      @runway < old @runway
+    } else {
+      @runway == old @runway
+    }
   }
+
+  claim @has_learned(old self, seen)
 
   @worst = max(@worst, seen.work)
   match seen.outcome {
@@ -64,6 +71,8 @@ pub fn Forecast.learn(edit self, seen: Observation) {
       @runway = max(@runway, needed_runway(seen, @expected, @goal))
     }
   }
+
+  proof needs_less(old self, seen, @expected)
 }
 
 // Rises at once, and falls by a quarter of the gap. An estimate that's too low holds producers up,
@@ -77,7 +86,7 @@ fn follow(estimate: Int, sample: Int) -> Int {
 // The space that producers would consume while the background did the expected work alone, at the
 // speeds that were seen, and a quarter more.
 fn needed_runway(seen: Observation, expected: Work, goal: Space) -> Space {
-  claim result <= goal
+  claim result <= goal and result == ideal_runway(seen, expected, goal)
   claim seen.work == 0
     or result == goal
     or result * seen.background_work >= expected * seen.consumed
@@ -90,4 +99,62 @@ fn needed_runway(seen: Observation, expected: Work, goal: Space) -> Space {
 
   unaided = (i128(expected) * seen.consumed).div_round(seen.background_work, :ceiling) else never
   Int((unaided + unaided / 4).clamp(shortest, goal))
+}
+
+// The claims are written in terms of the definitions below, which are never compiled. They say
+// again what NOTES.md says, and mustn't call the code that they check.
+
+pub spec fn Forecast.has_learned(self, before: Forecast, seen: Observation) -> Bool {
+  is_complete = seen.outcome == :completed
+  expected = if is_complete and before.is_guess {
+    seen.work
+  } else {
+    moved(before.expected, seen.work, seen.outcome)
+  }
+
+  @goal == before.goal
+    and @worst == max(before.worst, seen.work)
+    and @is_guess == (before.is_guess and not is_complete)
+    and @expected == expected
+    and @runway == moved(before.runway, ideal_runway(seen, expected, @goal), seen.outcome)
+}
+
+// The background alone could have done this cycle's work, or the expected work if that's more,
+// within the runway. That leaves a unit of space for rounding, and then a quarter more.
+pub spec fn Forecast.had_room_to_spare(self, seen: Observation) -> Bool {
+  work = max(seen.work, @expected)
+  seen.background_work > 0
+    and 5 * (work * seen.consumed + seen.background_work) <= 4 * @runway * seen.background_work
+}
+
+// An estimate rises to a sample at once. Only a completed cycle lowers it, by a quarter of the way.
+spec fn moved(estimate: Int, sample: Int, outcome: Outcome) -> Int {
+  max(sample, if outcome == :completed { (3 * estimate + sample) / 4 } else { estimate })
+}
+
+spec fn ideal_runway(seen: Observation, expected: Int, goal: Int) -> Int {
+  wanted = if seen.consumed == 0 or (seen.outcome == :completed and seen.work == 0) {
+    0
+  } else if seen.background_work == 0 {
+    goal
+  } else {
+    (expected * seen.consumed).ceil_div(seen.background_work) * 5 / 4
+  }
+
+  min(max(wanted, goal.ceil_div(20)), goal)
+}
+
+proof fn needs_less(before: Forecast, seen: Observation, expected: Work) {
+  require expected <= max(seen.work, before.expected)
+
+  claim if before.had_room_to_spare(seen) {
+    ideal_runway(seen, expected, before.goal) <= max(before.runway - 1, before.goal.ceil_div(20))
+  }
+
+  if before.had_room_to_spare(seen) {
+    unaided = (expected * seen.consumed).ceil_div(seen.background_work)
+    prove expected * seen.consumed <= max(seen.work, before.expected) * seen.consumed
+    prove unaided * seen.background_work < expected * seen.consumed + seen.background_work
+    prove 5 * unaided < 4 * before.runway
+  }
 }
