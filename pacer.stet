@@ -104,6 +104,10 @@ pub port type Pacer {
     @background_done() == (old self).background_done()
   }
 
+  claim every pub method except [consume, start_cycle, end_cycle] {
+    identical(@cycle?.schedule, (old @cycle)?.schedule)
+  }
+
   claim every producer: Producer { @credit() == 0 or @owed_by(producer) == 0 }
   claim @is_running() or (@credit() == 0 and @totals().owed == 0)
 
@@ -127,7 +131,7 @@ pub port type Pacer {
 
   // The schedule ends no later than the room does. One that began with no room has a single unit.
   claim if @cycle is some(running) {
-    running.schedule.work() >= @forecast.worst
+    running.schedule.work() == @worst_case()
       and running.schedule.left() <= max(@room(), 1 - running.schedule.consumed())
   }
 
@@ -180,6 +184,10 @@ pub fn Pacer.consume(edit self, producer: Producer, amount: Space) -> Work fails
     other == producer or @owed_by(other) == (old self).owed_by(other)
   }
 
+  claim if succeeds and @cycle is some(now) and old @cycle is some(before) {
+    now.schedule.has_recorded(before.schedule, producer, amount)
+  }
+
   // Cleanup is called for by reaching the trigger, or by a refusal that it could lift.
   claim if succeeds and amount > 0 and @used >= @trigger() { @is_running() or @should_start() }
   claim if fails and amount <= @limit { @is_running() or @should_start() }
@@ -196,7 +204,7 @@ pub fn Pacer.consume(edit self, producer: Producer, amount: Space) -> Work fails
 
   // By the time the last of the space goes, the worst case is either done or owed.
   claim if succeeds and amount > 0 and @room() == 0 and @is_running() {
-    @work_done() + @totals().owed >= @forecast.worst
+    @work_done() + @totals().owed >= @worst_case()
   }
 
   if amount > @room() {
@@ -244,6 +252,11 @@ pub fn Pacer.start_cycle(edit self) fails BadReport {
   claim @is_running() and @used == old @used
   claim if succeeds {
     @refused == 0 and @consumed_in_cycle() == 0 and @background_done() == 0
+  }
+
+  claim if succeeds and @cycle is some(running) {
+    running.schedule.spreads(@room(), @limit - @goal(), @expected_work(), @worst_case())
+      and running.schedule.consumed() == 0
   }
 
   if @is_running() { fail :cycle_running }
@@ -394,6 +407,13 @@ spec fn Pacer.cost(self, producer: Producer, amount: Space) -> Int {
 }
 
 spec fn Pacer.goal(self) -> Space { @forecast.goal }
+
+// The largest of `worst_work`, the longest cycle so far, and twice the expected work.
+spec fn Pacer.worst_case(self) -> Int {
+  claim result >= @forecast.worst
+
+  min(max(@forecast.worst, 2 * @expected_work()), Int.max_value())
+}
 
 spec fn Pacer.consumed_in_cycle(self) -> Space { @cycle?.consumed else 0 }
 

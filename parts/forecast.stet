@@ -29,6 +29,7 @@ pub fn Forecast.trigger(self) -> Space { @goal - @runway }
 // isn't free when the user's worst case proves too low. No cycle's work can exceed an Int.
 pub fn Forecast.work_to_cover(self) -> Work {
   claim result >= @worst and result >= @expected
+  claim result == min(max(@worst, 2 * @expected), Int.max_value())
 
   max(@worst, @expected + min(@expected, Int.max_value() - @expected))
 }

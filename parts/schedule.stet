@@ -65,6 +65,7 @@ pub fn Schedule.new(room: Space, reserve: Space, expected: Work, worst: Work) ->
 
   claim result.left() == max(room, 1) and result.consumed() == 0
   claim result.work() == worst and result.charged() == 0
+  claim result.spreads(room, reserve, expected, worst)
   claim every producer: Producer { result.charged_to(producer) == 0 }
 
   // With no room at all, the first space that's released and consumed again pays for everything.
@@ -83,6 +84,7 @@ pub fn Schedule.new(room: Space, reserve: Space, expected: Work, worst: Work) ->
 // has been charged in full by then.
 pub fn Schedule.consume(edit self, producer: Producer, amount: Space) -> Work {
   claim result == (old self).cost(producer, amount)
+  claim @has_recorded(old self, producer, amount)
   claim @left() == max((old self).left() - amount, 0) and @work() == (old self).work()
   claim @consumed() + @left() == (old self).consumed() + (old self).left()
   claim result == @charged() - (old self).charged()
@@ -136,6 +138,29 @@ pub spec fn Schedule.charged(self) -> Int { @runway.charged() + @reserve.charged
 
 pub spec fn Schedule.charged_to(self, producer: Producer) -> Int {
   @runway.charged_to(producer) + @reserve.charged_to(producer)
+}
+
+// The expected work is on the runway, and the rest of the worst case is on the reserve.
+pub spec fn Schedule.spreads(self, room: Int, reserve: Int, expected: Int, worst: Int) -> Bool {
+  @reserve.space == min(reserve, room / 2)
+    and @runway.space == max(room, 1) - @reserve.space
+    and @runway.work == (if @reserve.space > 0 { expected } else { worst })
+    and @reserve.work == worst - @runway.work
+}
+
+// The space has gone on this producer's account, runway first, and the prices are as they were.
+pub spec fn Schedule.has_recorded(self, before: Schedule, producer: Producer, amount: Int) -> Bool {
+  @runway.has_recorded(before.runway, producer, amount)
+    and @reserve.has_recorded(before.reserve, producer, max(amount - before.runway.left(), 0))
+}
+
+spec fn Stretch.has_recorded(self, before: Stretch, producer: Producer, amount: Int) -> Bool {
+  @space == before.space
+    and @work == before.work
+    and @taken_by(producer) == before.taken_by(producer) + min(amount, before.left())
+    and every other: Producer {
+      other == producer or @taken_by(other) == before.taken_by(other)
+    }
 }
 
 // Once the room is gone, the worst case has been charged, however the producers divided it.
