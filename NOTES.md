@@ -3,6 +3,10 @@
 ## Open questions
 - **How can a cycle be sure to finish in time, when its work is only known afterward?** It can't
   without a bound, so the user gives one, `worst_work`. A cycle that takes more may meet the limit.
+- **Has space run out when a request is refused with room left?** We say no, so a large request can
+  be refused while most of the cycle is still to do, and its producer isn't asked to help. Charging
+  for a refusal would hurry the cycle, but the spec charges for what's consumed. Rule 5 says what's
+  promised instead.
 - **Is a charge that credit covers still a charge?** We say yes. It counts as charged and as paid,
   and the producer isn't asked to help. So "behind" means that charges have outrun the work done.
 - **Does background work pay debts that already stand?** We say yes, since otherwise a producer
@@ -14,7 +18,11 @@
 2. No producer is asked to help while background credit remains.
 3. Consumption that would cross the hard limit is always refused, and nothing else is.
 4. A producer is charged in proportion to what it consumes, and never for what another consumes.
-5. If producers do the work that they're asked for, a cycle is done by the time space runs out.
+5. If producers do the work that they're asked for, a cycle is done by the time space runs out, which
+   is when its last unit is consumed. If a request is refused with room left:
+   - Any producer that took that room would be charged at least the rest of the worst case.
+   - The share of the worst case that's neither done nor owed is at most that room's share of the
+     cycle's reserve.
 6. The trigger moves earlier when background cleanup needed more room, and later when it needed less.
 
 ## Other rules
@@ -26,6 +34,8 @@
   all the room that it began with, its worst case has been charged, and released space is free.
 - A cycle's reserve is at most half of the room that it starts with. With a room of 0 or 1, the first
   unit consumed is charged the whole worst case.
+- A cycle that starts with no room asks nothing of producers until space is released and consumed.
+  A producer may do work that it wasn't asked for, as when it has been refused.
 - The worst case that's priced is the largest of `worst_work`, the longest cycle so far, and twice
   the expected work.
 - The first trigger is half the goal, and no trigger is later than 95% of it. After a cycle in which

@@ -119,6 +119,7 @@ pub port type Pacer {
   claim every pub method except [consume] { @refused <= old @refused }
 
   claim if @cycle is some(running) { @has_new_mess == (running.consumed > 0) }
+  claim if @cycle is some(running) { (running.consumed > 0) == (running.schedule.consumed() > 0) }
 
   // Producers owe exactly as much as the work done is behind the schedule.
   claim if @cycle is some(running) {
@@ -203,12 +204,23 @@ pub fn Pacer.consume(edit self, producer: Producer, amount: Space) -> Work fails
   }
 
   // By the time the last of the space goes, the worst case is either done or owed.
-  claim if succeeds and amount > 0 and @room() == 0 and @is_running() {
-    @work_done() + @totals().owed >= @worst_case()
+  claim if succeeds and amount > 0 and @room() == 0 and @is_running() { @work_unasked() <= 0 }
+
+  // A request may be refused before that. Any producer that took the room that's left would then be
+  // charged the rest, unless the cycle began with no room and has had none since.
+  claim if fails and @is_running() and (@room() > 0 or @consumed_in_cycle() > 0) {
+    every taker: Producer { @work_unasked() <= @cost(taker, @room()) }
+  }
+
+  // So a request for a small part of the reserve is only refused when as small a part of the worst
+  // case is unasked for.
+  claim if fails and @cycle is some(running) {
+    @work_unasked() * running.schedule.reserve_space() <= @worst_case() * @room()
   }
 
   if amount > @room() {
     if amount <= @limit { @refused = max(@refused, amount) }
+    proof the_room_covers_the_rest(self)
     fail OverLimit { wanted: amount, room: @room() }
   }
 
@@ -415,6 +427,9 @@ spec fn Pacer.worst_case(self) -> Int {
   min(max(@forecast.worst, 2 * @expected_work()), Int.max_value())
 }
 
+// The part of the worst case that's neither done nor owed.
+spec fn Pacer.work_unasked(self) -> Int { @worst_case() - @work_done() - @totals().owed }
+
 spec fn Pacer.consumed_in_cycle(self) -> Space { @cycle?.consumed else 0 }
 
 spec fn Pacer.background_done(self) -> Work { @cycle?.background_work else 0 }
@@ -431,4 +446,27 @@ spec fn Pacer.has_counted(self, before: Pacer, work: Work) -> Bool {
     and @totals().forgiven == before.totals().forgiven
     and @credit() - @totals().owed == before.credit() - before.totals().owed + work
     and every producer: Producer { @owed_by(producer) <= before.owed_by(producer) }
+}
+
+proof fn the_room_covers_the_rest(pacer: Pacer) {
+  claim if pacer.is_running() and (pacer.room() > 0 or pacer.consumed_in_cycle() > 0) {
+    every taker: Producer { pacer.work_unasked() <= pacer.cost(taker, pacer.room()) }
+  }
+
+  claim if pacer.cycle is some(running) {
+    pacer.work_unasked() * running.schedule.reserve_space() <= pacer.worst_case() * pacer.room()
+  }
+
+  if pacer.cycle is some(running) {
+    prices = running.schedule
+    prove pacer.work_unasked() <= prices.work() - prices.charged()
+    prove every taker: Producer {
+      pacer.room() < prices.left()
+        or prices.charged() + prices.cost(taker, pacer.room()) >= prices.work()
+    } by {
+      schedule.the_rest_covers_the_worst(prices, taker, pacer.room())
+    }
+
+    schedule.little_room_leaves_little_work(prices, pacer.room())
+  }
 }

@@ -70,6 +70,24 @@ test "refused space isn't charged for" {
   expect pacer.totals().charged == 0
 }
 
+test "a request that's refused with room left leaves the rest of the worst case on that room" {
+  var pacer = in_cycle()
+  pacer.assist(ann, pacer.consume(ann, 400))
+  expect pacer.consume(ann, 101) fails OverLimit { wanted: 101, room: 100 }
+  expect pacer.work_done() == 200 and pacer.totals().owed == 0
+  expect pacer.consume(each(ann, bob), 100) == 800
+}
+
+test "a refused producer can finish the cycle unasked, even one that began with no room" {
+  var pacer = Pacer(Settings { limit: 1000, worst_work: 1000, used: each(900, 1000) })
+  pacer.start_cycle()
+  expect pacer.consume(ann, 101) fails OverLimit { .. }
+  expect pacer.owed_by(ann) == 0
+  expect pacer.assist(ann, 1000) == 0
+  pacer.end_cycle(:completed, freed: 101)
+  expect pacer.consume(ann, 101) == 0
+}
+
 test "reports that make no sense are rejected" {
   var pacer = in_cycle()
   expect pacer.start_cycle() fails :cycle_running

@@ -56,6 +56,7 @@ fn price(taken: Space, space: Space, work: Work) -> Work {
 }
 
 pub type Schedule { runway: Stretch, reserve: Stretch }
+  claim @runway.space > 0
   claim @reserve.consumed == 0 or @runway.consumed == @runway.space
   claim @runway.space + @reserve.space <= Int.max_value()
   claim @runway.work + @reserve.work <= Int.max_value()
@@ -132,6 +133,8 @@ pub spec fn Schedule.consumed(self) -> Int { @runway.consumed + @reserve.consume
 
 pub spec fn Schedule.left(self) -> Int { @runway.left() + @reserve.left() }
 
+pub spec fn Schedule.reserve_space(self) -> Int { @reserve.space }
+
 pub spec fn Schedule.work(self) -> Int { @runway.work + @reserve.work }
 
 pub spec fn Schedule.charged(self) -> Int { @runway.charged() + @reserve.charged() }
@@ -169,6 +172,39 @@ pub proof fn covers_the_worst(schedule: Schedule) {
 
   keeps_pace(schedule.runway)
   keeps_pace(schedule.reserve)  // Each stretch covers its own part of the work.
+}
+
+// Whoever takes the rest of the room is charged the rest of the worst case.
+pub proof fn the_rest_covers_the_worst(schedule: Schedule, producer: Producer, amount: Space) {
+  claim if amount >= schedule.left() {
+    schedule.charged() + schedule.cost(producer, amount) >= schedule.work()
+  }
+
+  the_rest_covers(schedule.runway, producer, amount)
+  the_rest_covers(schedule.reserve, producer, max(amount - schedule.runway.left(), 0))
+}
+
+proof fn the_rest_covers(stretch: Stretch, producer: Producer, amount: Int) {
+  claim if amount >= stretch.left() {
+    stretch.charged() + stretch.cost(producer, amount) >= stretch.work
+  }
+
+  keeps_pace(stretch)
+  if amount >= stretch.left() and stretch.space > 0 {
+    // Rounding has charged this producer less than one unit in advance.
+    prove (stretch.cost(producer, amount) + 1) * stretch.space > stretch.left() * stretch.work
+  }
+}
+
+// The part of the worst case that's still to be charged is at most the part of the reserve that's
+// left.
+pub proof fn little_room_leaves_little_work(schedule: Schedule, room: Space) {
+  claim if room >= schedule.left() or schedule.left() + schedule.consumed() == 1 {
+    (schedule.work() - schedule.charged()) * schedule.reserve_space() <= schedule.work() * room
+  }
+
+  keeps_pace(schedule.runway)
+  keeps_pace(schedule.reserve)
 }
 
 proof fn keeps_pace(stretch: Stretch) {

@@ -1,6 +1,6 @@
 // Runs whole cycles with producers that do as they're asked, to see that the pacing works.
 
-import pacer { Pacer, Settings }
+import pacer { OverLimit, Pacer, Settings }
 
 // In each tick of a cycle, the background does `speed` of work and a producer takes `bite` of
 // space. A cycle frees all that was in use at its start, apart from `live`.
@@ -97,5 +97,31 @@ test "no cycle that starts with room runs out of it" (limit: u8, cycles: List<Br
   var pacing = Pacer(Settings { limit: Int(limit) + 2, worst_work: 255 })
   for cycle in cycles {
     _ = run_cycle(edit pacing, Load { work: cycle.work, speed: cycle.speed % 8, bite: 1, live: 0 })
+  }
+}
+
+type Bite = Int where 1 <= it <= 150
+
+test "a request is only refused as far short of the worst case as its size allows" (
+  used: u8,
+  expected: u8,
+  bites: List<Bite>,
+  last_bite: Bite,
+) {
+  worst = 1000
+  reserve = 100
+  settings = Settings { limit: 1000, worst_work: worst, expected_work: Int(expected), used }
+  var pacing = Pacer(settings), turn = 0
+  pacing.start_cycle()
+  loop {
+    bite = bites.get(turn) else last_bite
+    owed = pacing.consume(turn % 3, bite) catch OverLimit(refusal) {
+      expect (worst - pacing.work_done()) * reserve < worst * bite
+      expect pacing.work_done() + pacing.consume(turn % 3, refusal.room) >= worst
+      return
+    }
+
+    pacing.assist(turn % 3, owed)
+    turn += 1
   }
 }
