@@ -185,6 +185,8 @@ pub fn Pacer.consume(edit self, producer: Producer, amount: Space) -> Work fails
     other == producer or @owed_by(other) == (old self).owed_by(other)
   }
 
+  claim @books.has_queued(old @books, producer)
+
   claim if succeeds and @cycle is some(now) and old @cycle is some(before) {
     now.schedule.has_recorded(before.schedule, producer, amount)
   }
@@ -286,6 +288,7 @@ pub fn Pacer.background_work(edit self, work: Work) fails BadReport {
   claim succeeds == (old self).accepts(work)
   claim if succeeds { @has_counted(old self, work) } else { identical(self, old self) }
   claim if succeeds { @background_done() == (old self).background_done() + work }
+  claim @books.has_paid_in_order(old @books, helper: none)
 
   edit running = @cycle else fail :no_cycle
   running.work = running.work.checked_add(work) else fail :too_much_work
@@ -301,6 +304,8 @@ pub fn Pacer.assist(edit self, producer: Producer, work: Work) -> ignorable Work
   claim if succeeds {
     result == @owed_by(producer) and result == max((old self).owed_by(producer) - work, 0)
   }
+
+  claim @books.has_paid_in_order(old @books, helper: producer)
 
   edit running = @cycle else fail :no_cycle
   running.work = running.work.checked_add(work) else fail :too_much_work

@@ -21,7 +21,10 @@ pub type Ledger {
   claim @paid >= 0 and @forgiven >= 0
   claim @owed == @debts.values().sum()
   claim @credit == 0 or @owed == 0
-  claim every producer, _ in @debts { @line.has(producer) }
+  // Every debtor has a place in the line, and nobody has two.
+  claim every producer: Producer {
+    @line.items().count_of(producer) == if @debts.has(producer) { 1 } else { 0 }
+  }
 
 pub fn Ledger.new() -> Ledger { Ledger {} }
 
@@ -50,6 +53,8 @@ pub fn Ledger.charge(edit self, producer: Producer, work: Work) {
     other == producer or @owed_by(other) == (old self).owed_by(other)
   }
 
+  claim @has_queued(old self, producer)
+
   covered = min(work, @credit)
   @charged = @charged.checked_add(work) else total_is_full()
   @credit -= covered
@@ -68,6 +73,7 @@ pub fn Ledger.pay(edit self, producer: Producer, work: Work) -> Work {
   spec applied = min(work, (old self).owed_by(producer))
 
   claim never panics
+  claim @line.items() == (old @line).items()
   claim result == work - applied and @owed == old @owed - applied
   claim @charged == old @charged and @forgiven == old @forgiven and @credit == old @credit
   claim @owed_by(producer) == (old self).owed_by(producer) - applied
@@ -94,12 +100,16 @@ pub fn Ledger.earn(edit self, work: Work) {
     0 <= (old self).owed_by(producer) - @owed_by(producer) <= work
   }
 
+  claim @has_paid_in_order(old self, helper: none)
+
   var left = work
   while left > 0 and @line.first() is some(first) {
     decreases @line.size + left
     invariant every producer: Producer {
       0 <= (old self).owed_by(producer) - @owed_by(producer) <= work - left
     }
+
+    invariant @has_paid_in_order(old self, helper: none)
 
     left = @pay(first, left)
     if @owed_by(first) == 0 {
@@ -117,4 +127,24 @@ pub fn Ledger.close_cycle(edit self) {
   claim @owed == 0 and @credit == 0
 
   self = Ledger { charged: @charged, paid: @paid, forgiven: @forgiven + @owed }
+}
+
+// The claims are written in terms of the definitions below, which are never compiled.
+
+// A producer that falls into debt joins the back of the line, unless it has a place already.
+pub spec fn Ledger.has_queued(self, before: Ledger, producer: Producer) -> Bool {
+  joins = @owed_by(producer) > 0 and not before.line.has(producer)
+  @line.items() == if joins { before.line.items() + [producer] } else { before.line.items() }
+}
+
+// Producers have left only from the front of the line, and only when paid in full. Nobody behind
+// the new front has been paid anything, apart from a helper that paid for itself.
+pub spec fn Ledger.has_paid_in_order(self, before: Ledger, helper: Producer?) -> Bool {
+  served = before.line.size - @line.size
+  served >= 0 and @line.items() == before.line.items()[served..] and every producer: Producer {
+    not @debts.has(producer)
+      or @line.first() == producer
+      or helper == producer
+      or @owed_by(producer) == before.owed_by(producer)
+  }
 }
