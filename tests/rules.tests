@@ -123,3 +123,63 @@ fn clean() -> Int {
   for _ in 0..4 { Pacing.background_work(70) }
   0
 }
+
+data Tally { held: Int = 0, started: Int = 0, ended: Int = 0 }
+
+test "workers that race to start and end cycles each get a true answer" {
+  simulate(only: [], () => {
+    with Pacing = Pacer(Settings { limit: 1000, worst_work: 1000, used: 500 }) {
+      tallies = cores.map([1, 2, 3], who => produce_and_clean(who))
+      started = tallies.sum(tally => tally.started)
+      expect started > 0 and started == tallies.sum(tally => tally.ended)
+      expect Pacing.room() == 500 - tallies.sum(tally => tally.held)
+      expect not Pacing.is_running() and Pacing.credit() == 0
+
+      totals = Pacing.totals()
+      expect totals.owed == 0 and totals.charged == totals.paid + totals.forgiven
+    }
+  })
+}
+
+// Another worker may start or end the cycle between any two of these calls.
+fn produce_and_clean(who: Int) -> Tally {
+  var tally = Tally {}
+  for _ in 0..2 {
+    {
+      _ = Pacing.consume(who, 200)
+      tally.held += 200
+    } catch OverLimit(_) {}
+
+    if not Pacing.should_start() { continue }
+    {
+      Pacing.start_cycle()
+      tally.started += 1
+    } catch :cycle_running {}
+
+    {
+      _ = Pacing.assist(who, Pacing.owed_by(who))
+      Pacing.end_cycle(:completed, freed: 50)
+      tally.ended += 1
+      tally.held -= 50
+    } catch :no_cycle {}
+  }
+
+  tally
+}
+
+// This would run out of time if a call had to look through the other producers.
+test "a cycle can have very many debtors" {
+  count = 300_000
+  settings = Settings { limit: 2 * count, worst_work: 0, expected_work: count, reserve_percent: 50 }
+  var pacing = Pacer(settings)
+  pacing.start_cycle()
+  for who in 0..count { expect pacing.consume(who, 1) == 1 }
+  for who in 1..count by 2 { expect pacing.assist(who, 1) == 0 }
+  for who in 0..count by 2 {
+    expect pacing.owed_by(who) == 1
+    pacing.background_work(1)
+    expect pacing.owed_by(who) == 0
+  }
+
+  expect pacing.totals().paid == count and pacing.credit() == 0
+}
