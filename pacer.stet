@@ -110,6 +110,7 @@ pub port type Pacer {
 
   claim every producer: Producer { @credit() == 0 or @owed_by(producer) == 0 }
   claim @is_running() or (@credit() == 0 and @totals().owed == 0)
+  claim @credit() <= @work_done()
 
   // A refusal is remembered until a cycle starts for it or there's room for it, and no longer.
   claim @refused == 0 or @room() < @refused <= @limit
@@ -464,7 +465,6 @@ proof fn the_room_covers_the_rest(pacer: Pacer) {
 
   if pacer.cycle is some(running) {
     prices = running.schedule
-    prove pacer.work_unasked() <= prices.work() - prices.charged()
     prove every taker: Producer {
       pacer.room() < prices.left()
         or prices.charged() + prices.cost(taker, pacer.room()) >= prices.work()

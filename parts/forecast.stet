@@ -151,11 +151,4 @@ proof fn needs_less(before: Forecast, seen: Observation, expected: Work) {
   claim if before.had_room_to_spare(seen) {
     ideal_runway(seen, expected, before.goal) <= max(before.runway - 1, before.goal.ceil_div(20))
   }
-
-  if before.had_room_to_spare(seen) {
-    unaided = (expected * seen.consumed).ceil_div(seen.background_work)
-    prove expected * seen.consumed <= max(seen.work, before.expected) * seen.consumed
-    prove unaided * seen.background_work < expected * seen.consumed + seen.background_work
-    prove 5 * unaided < 4 * before.runway
-  }
 }

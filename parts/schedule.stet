@@ -181,6 +181,8 @@ pub proof fn the_rest_covers_the_worst(schedule: Schedule, producer: Producer, a
   }
 
   the_rest_covers(schedule.runway, producer, amount)
+
+  // The reserve takes whatever the runway has no room for.
   the_rest_covers(schedule.reserve, producer, max(amount - schedule.runway.left(), 0))
 }
 
