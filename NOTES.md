@@ -18,8 +18,8 @@
 2. No producer is asked to help while background credit remains.
 3. Consumption that would cross the hard limit is always refused, and nothing else is.
 4. A producer is charged in proportion to what it consumes, and never for what another consumes.
-5. If producers do the work that they're asked for, a cycle is done by the time space runs out, which
-   is when its last unit is consumed. If a request is refused with room left:
+5. If producers do the work that they're asked for, a cycle is done by the time space runs out,
+   which is when its last unit is consumed. If a request is refused with room left:
    - Any producer that took that room would be charged at least the rest of the worst case.
    - The share of the worst case that's neither done nor owed is at most that room's share of the
      cycle's reserve.
@@ -32,17 +32,13 @@
 - Debt never causes a refusal. Only the limit does.
 - Prices are fixed when a cycle starts, and a release doesn't lower them. Once a cycle has consumed
   all the room that it began with, its worst case has been charged, and released space is free.
-- A cycle's reserve is at most half of the room that it starts with. With a room of 0 or 1, the first
-  unit consumed is charged the whole worst case.
 - A cycle that starts with no room asks nothing of producers until space is released and consumed.
-  A producer may do work that it wasn't asked for, as when it has been refused.
-- The worst case that's priced is the largest of `worst_work`, the longest cycle so far, and twice
-  the expected work.
 - The first trigger is half the goal, and no trigger is later than 95% of it. After a cycle in which
   producers consumed space and did all the work, the trigger is 0.
 - The first completed cycle replaces the guess at the work. After that the estimate rises to a
   longer cycle at once, and falls a quarter of the way to a shorter one. The distance from the
   trigger to the goal rises and falls in the same way.
+- A cycle that consumed nothing, or was completed with no work, counts as needing the least room.
 - The room that the background needed is judged by all that producers consumed during the cycle,
   even space that was released and consumed again.
 - An abandoned cycle can only raise the expected work and move the trigger earlier.

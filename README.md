@@ -47,6 +47,11 @@ A producer that owes work should do it, or wait until `owed_by` is 0, before it 
 report that makes no sense, such as work outside a cycle, fails with `BadReport` and changes
 nothing, so collect every worker's report before you end a cycle.
 
+A request that's larger than the room is refused even if the cycle has work left, and its producer
+isn't asked to help. It can wait for the cycle, or do work anyway and report it to `assist`. To make
+that rare, keep requests small beside the reserve: one for 1% of the cycle's reserve is only refused
+once 99% of the worst case is done or owed.
+
 To share a pacer between tasks or cores, declare `locked port Pacing = Pacer`, and call
 `Pacing.consume(…)` and the rest inside `with Pacing = Pacer(settings) { … }`.
 
@@ -55,8 +60,12 @@ Calls take constant time (amortized). Memory grows with the producers seen in th
 ## How it paces
 The top tenth of the limit is a reserve (`reserve_percent` changes that), and the *goal* is to end
 each cycle short of it. When a cycle starts, its expected work is spread evenly over the space up to
-the goal, and the rest of `worst_work` over the reserve. That's the price of space. While the
+the goal, and the rest of the *worst case* over the reserve. That's the price of space. While the
 background stays ahead, its credit pays, and producers are asked for nothing.
+
+The worst case is the largest of `worst_work`, the longest cycle so far and twice the expected work.
+A cycle that starts late has a smaller reserve, of at most half its room. If that leaves no reserve,
+its first unit of space is charged the whole worst case.
 
 A producer's total at each of those two prices is rounded up to a whole unit. So choose a small unit
 of work, such as a byte scanned and not a file.
@@ -65,21 +74,63 @@ After each cycle, the pacer updates the expected work, and sets the trigger so t
 could do that work alone with a quarter to spare. It believes bad news at once, and good news slowly.
 
 ## What's proved
-- Work charged equals work paid, forgiven or still owed. A cycle's end forgives just what was owed.
+These hold for any settings and any series of calls, one at a time.
+
+**The books**
+- Work charged equals work paid, forgiven or still owed. Only consuming is charged for, and only a
+  cycle's end forgives, which forgives just what was owed.
 - No producer owes anything while there's credit.
+- Producers owe, in all, exactly as much as the cycle's work is behind its charges.
+- Spare work pays debtors in the order of their line. A new debtor joins at the back, and nobody has
+  two places.
+
+**The limit and the prices**
 - Consumption is refused exactly when it would cross the limit, and a refusal charges nothing.
+- A cycle starts with the reserve and the two prices described above, and no call changes them.
 - At each price, a producer is charged in proportion to its own total, rounded up. Its consumption
   never changes another's debt.
-- Producers owe, in all, exactly as much as the cycle's work is behind its charges.
-- If the last of the space is consumed during a cycle, then at least `worst_work` has been done or
-  is owed. Doing it is up to the producers, and a large request may be refused before that point.
-- The expected work is never less than the last cycle took.
-- Consuming up to the trigger between cycles makes one due, as does a refusal that cleanup could lift.
-- No arithmetic overflows. A negative amount is the caller's mistake, and panics at the call. The
-  one other panic, a check of the lifetime total, would take 2^64 charges of the largest size.
+
+**Finishing in time**
+- If the last of the space is consumed during a cycle, then at least the worst case has been done or
+  is owed. That's never less than `worst_work`.
+- A request can be refused before then, with room left. Any producer that took that room would be
+  charged at least the rest of the worst case. The share of the worst case that's neither done nor
+  owed is at most that room's share of the cycle's reserve.
+- The proof stops at what's owed. It can't make producers do the work, or know that `worst_work` is
+  enough. A cycle that starts with no room asks for nothing until space is released and consumed.
+
+**When a cycle is due**
+- Consuming up to the trigger between cycles makes one due. So does a refused request no larger than
+  the limit, until a cycle starts or there's room for it, whatever else is refused meanwhile.
+- When a cycle ends, the next is due at once only for such a refusal, or if usage is at or over the
+  trigger and the cycle was abandoned or had space consumed during it.
+- A request for nothing, or for more than the limit, changes nothing.
+
+**The trigger**
+- Only `end_cycle` changes the trigger and the expected work. It does so exactly as NOTES.md says,
+  from the outcome, the work and the consumption that were reported. No work that's reported to
+  `assist` counts as background work.
+- If the background alone would have needed more room than the trigger left before the goal, the
+  trigger moves earlier. It moves far enough that, at the same speeds, the background could do the
+  expected work alone, or else to 0.
+- If it would have needed less, even with a quarter and a little rounding to spare, and even for the
+  expected work, a completed cycle moves the trigger later, up to 95% of the goal.
+- An abandoned cycle never lowers the expected work or moves the trigger later. The expected work is
+  never less than the last cycle took.
+
+No arithmetic in the package overflows. While memory lasts, it has no panics but those below.
+
+## What's checked at run time
+- A negative amount, or a `reserve_percent` outside 1 to 99, is the caller's mistake, and panics at
+  the call.
+- A charge panics if the lifetime total is full, which would take 2^64 charges of the largest size.
 
 ## What's only tested
-- The trigger settles where a steady load needs no help, and follows a load that changes.
-- Where the reserve begins, and how much of the work is priced into it.
-- The order in which background work pays debtors.
+- Over many cycles, the trigger settles where a steady load needs no help, and follows a load that
+  changes.
+- Which `BadReport` a bad report gets, the numbers in an `OverLimit`, and their messages.
 - Sharing a pacer between cores.
+- That calls stay quick with 300,000 producers. No test measures memory.
+- The demo.
+
+tests/model.tests also compares every answer with a slow, plain model, on small numbers.

@@ -1,6 +1,18 @@
 const ann = 1
 const bob = 2
 
+test "the README's example gives the numbers that it shows" {
+  var pacer = Pacer(Settings { limit: 1000, worst_work: 1000, expected_work: 200 })
+  expect pacer.consume(ann, 500) == 0 and pacer.should_start()
+  pacer.start_cycle()
+  pacer.background_work(30)
+  expect pacer.consume(ann, 100) == 20
+  pacer.assist(ann, 20)
+  pacer.background_work(130)
+  pacer.end_cycle(:completed, freed: 400)
+  expect pacer.expected_work() == 180 and pacer.trigger() == 528
+}
+
 test "space can be consumed up to the limit, and no further" {
   var pacer = Pacer(Settings { limit: 1000, worst_work: 1000, used: 400 })
   expect pacer.consume(ann, 601) fails OverLimit { wanted: 601, room: 600 }
