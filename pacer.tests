@@ -181,6 +181,18 @@ test "a smaller refusal doesn't hide a larger one that still doesn't fit" {
   expect not pacer.should_start()
 }
 
+test "a cycle that a request had to wait for moves the trigger earlier by that request" {
+  var pacer = Pacer(Settings { limit: 1000, worst_work: 1000, used: 900 })
+  is_refused_first = each(false, true)
+  if is_refused_first { expect pacer.consume(ann, 150) fails OverLimit { .. } }
+  pacer.start_cycle()
+  if not is_refused_first { expect pacer.consume(ann, 150) fails OverLimit { .. } }
+  pacer.background_work(100)
+  pacer.release(800)
+  pacer.end_cycle(each(Outcome.all), freed: 0)
+  expect pacer.trigger() == 450 - 150
+}
+
 test "a request for nothing gives a quiet program no reason to clean again" {
   var pacer = Pacer(Settings { limit: 1000, worst_work: 1000, used: 950 })
   pacer.start_cycle()

@@ -91,6 +91,33 @@ test "a worst case that comes as a surprise still ends within the limit" {
   expect run.peak > goal
 }
 
+test "a load that meets the limit moves the trigger earlier, until it's no longer refused" {
+  var pacing = fresh()
+  _ = settle(edit pacing, Load { ..usual, speed: usual.work, live: 0 })
+  expect pacing.trigger() == 85_500
+
+  // A cycle that starts at this trigger has room for none of these.
+  large = Load { work: 2000, speed: 500, bite: 15_000, live: 0 }
+  expect refusals_in_cycle(edit pacing, large) > 0
+  expect pacing.trigger() < 85_500
+  for _ in 0..40 { expect refusals_in_cycle(edit pacing, large) == 0 }
+}
+
+// A producer that's refused tries again in the next tick.
+fn refusals_in_cycle(edit pacing: Pacer, load: Load) -> Int {
+  while not pacing.should_start() { expect pacing.consume(0, load.bite) == 0 }
+
+  pacing.start_cycle()
+  var refusals = 0
+  while pacing.work_done() < load.work {
+    _ = pacing.assist(0, pacing.consume(0, load.bite)) catch OverLimit(_) { refusals += 1 }
+    pacing.background_work(load.speed)
+  }
+
+  pacing.end_cycle(:completed, pacing.used - load.live)
+  refusals
+}
+
 type Brief { work: u8, speed: u8 }
 
 test "no cycle that starts with room runs out of it" (limit: u8, cycles: List<Brief>) {
