@@ -348,6 +348,9 @@ pub fn Pacer.end_cycle(edit self, outcome: Outcome, freed: Space) fails BadRepor
     @expected_work() >= (old self).expected_work() and @trigger() <= old_trigger
   }
 
+  // Running out of space is never good news.
+  claim if succeeds and old @refused > 0 { @trigger() < old_trigger or @trigger() == 0 }
+
   // Alone, the background needs `work * consumed / background_work` of space. If that's more than
   // the old trigger left before the goal, the trigger moves earlier, and far enough.
   spec old_runway = (old self).goal() - old_trigger

@@ -77,6 +77,35 @@ test "the books balance with any numbers" (settings: Settings, steps: List<Step>
   }
 }
 
+test "the trigger moves earlier after any cycle that a request had to wait for" (
+  used: u8,
+  steps: List<Step>,
+  wanted: u8,
+  is_refused_first: Bool,
+  outcome: Outcome,
+) {
+  var pacing = Pacer(Settings { limit: 300, worst_work: 300, used: max(used, 1) })
+  too_much = min(pacing.room() + 1 + wanted, 300)
+  if is_refused_first { expect pacing.consume(0, too_much) fails OverLimit { .. } }
+  pacing.start_cycle()
+  if not is_refused_first { expect pacing.consume(0, too_much) fails OverLimit { .. } }
+
+  // Nothing else that happens in the cycle makes up for it.
+  for step in steps {
+    match step {
+      :consume(who, space) => _ = pacing.consume(who, min(space % 40, pacing.room()))
+      :release(space) => pacing.release(min(space, pacing.used))
+      :background(work) => pacing.background_work(work % 400)
+      :assist(who, work) => pacing.assist(who, work % 40)
+      :start | :end(_, _) => {}
+    }
+  }
+
+  before = pacing.trigger()
+  pacing.end_cycle(outcome, freed: 0)
+  expect pacing.trigger() < before
+}
+
 test "the totals can outgrow an Int" {
   most = Int.max_value()
   var pacing = Pacer(Settings { limit: most, worst_work: most })
