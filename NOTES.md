@@ -24,6 +24,7 @@
    - The share of the worst case that's neither done nor owed is at most that room's share of the
      cycle's reserve.
 6. The trigger moves earlier when background cleanup needed more room, and later when it needed less.
+   A cycle that held up a request needed more.
 
 ## Other rules
 - Credit lapses at a cycle's end, so every cycle begins with none.
@@ -39,6 +40,9 @@
   longer cycle at once, and falls a quarter of the way to a shorter one. The distance from the
   trigger to the goal rises and falls in the same way.
 - A cycle that consumed nothing, or was completed with no work, counts as needing the least room.
+- A cycle holds up each request, no larger than the limit, that's refused while it runs or that's
+  still short of room when it starts. Whatever else the cycle showed, the trigger then moves earlier
+  by at least the largest of them, or to 0.
 - The room that the background needed is judged by all that producers consumed during the cycle,
   even space that was released and consumed again.
 - An abandoned cycle can only raise the expected work and move the trigger earlier.

@@ -72,6 +72,7 @@ of work, such as a byte scanned and not a file.
 
 After each cycle, the pacer updates the expected work, and sets the trigger so that the background
 could do that work alone with a quarter to spare. It believes bad news at once, and good news slowly.
+If a refused request had to wait for the cycle, the trigger moves earlier by at least its size.
 
 ## What's proved
 These hold for any settings and any series of calls, one at a time.
@@ -108,13 +109,16 @@ These hold for any settings and any series of calls, one at a time.
 
 **The trigger**
 - Only `end_cycle` changes the trigger and the expected work. It does so exactly as NOTES.md says,
-  from the outcome, the work and the consumption that were reported. No work that's reported to
-  `assist` counts as background work.
+  from the outcome, the work, the consumption and the refusals. No work that's reported to `assist`
+  counts as background work.
+- If a refused request had to wait for the cycle, the trigger moves earlier by at least its size, or
+  else to 0.
 - If the background alone would have needed more room than the trigger left before the goal, the
   trigger moves earlier. It moves far enough that, at the same speeds, the background could do the
   expected work alone, or else to 0.
 - If it would have needed less, even with a quarter and a little rounding to spare, and even for the
-  expected work, a completed cycle moves the trigger later, up to 95% of the goal.
+  expected work, a completed cycle that held up no request moves the trigger later, up to 95% of the
+  goal.
 - An abandoned cycle never lowers the expected work or moves the trigger later. The expected work is
   never less than the last cycle took.
 

@@ -65,6 +65,8 @@ type Cycle {
   // Releases let this outgrow the room that the schedule prices. It stops at the largest Int, which
   // loses nothing, since the forecast treats all amounts from the goal up alike.
   consumed: Space = 0,
+  // The largest refused request that had to wait for this cycle, even if there's room for it now.
+  held_up: Space,
 }
   claim @background_work <= @work
 
@@ -118,6 +120,12 @@ pub port type Pacer {
     @refused >= old @refused or old @refused <= @room()
   }
   claim every pub method except [consume] { @refused <= old @refused }
+
+  // A cycle remembers the requests that it held up, until it ends.
+  claim if @is_running() { @held_up() >= @refused }
+  claim every pub method except [consume, start_cycle, end_cycle] {
+    @held_up() == (old self).held_up()
+  }
 
   claim if @cycle is some(running) { @has_new_mess == (running.consumed > 0) }
   claim if @cycle is some(running) { (running.consumed > 0) == (running.schedule.consumed() > 0) }
@@ -175,7 +183,14 @@ pub fn Pacer.consume(edit self, producer: Producer, amount: Space) -> Work fails
   spec charge = (old self).cost(producer, amount)
 
   claim fails == (old @used + amount > @limit)
-  claim if fails { identical(self, Pacer { ..old self, refused: @refused }) }
+  claim if fails {
+    identical(self, Pacer { ..old self, refused: @refused, cycle: @cycle })
+  }
+
+  claim if fails and @cycle is some(now) and old @cycle is some(before) {
+    identical(now, Cycle { ..before, held_up: now.held_up })
+  }
+
   claim if succeeds { @used == old @used + amount and result == @owed_by(producer) }
   claim if succeeds { @totals().charged == (old self).totals().charged + charge }
   claim if succeeds {
@@ -197,6 +212,8 @@ pub fn Pacer.consume(edit self, producer: Producer, amount: Space) -> Work fails
   claim if fails and amount <= @limit { @is_running() or @should_start() }
   claim @refused
     == if fails and amount <= @limit { max(old @refused, amount) } else { old @refused }
+
+  claim if @is_running() { @held_up() == max((old self).held_up(), @refused) }
 
   // No other request calls for it.
   claim if amount == 0 or amount > @limit { identical(self, old self) }
@@ -222,7 +239,11 @@ pub fn Pacer.consume(edit self, producer: Producer, amount: Space) -> Work fails
   }
 
   if amount > @room() {
-    if amount <= @limit { @refused = max(@refused, amount) }
+    if amount <= @limit {
+      if edit @cycle is some(running) { running.held_up = max(running.held_up, amount) }
+      @refused = max(@refused, amount)
+    }
+
     proof the_room_covers_the_rest(self)
     fail OverLimit { wanted: amount, room: @room() }
   }
@@ -269,6 +290,7 @@ pub fn Pacer.start_cycle(edit self) fails BadReport {
     @refused == 0 and @consumed_in_cycle() == 0 and @background_done() == 0
   }
 
+  claim if succeeds { @held_up() == old @refused }
   claim if succeeds and @cycle is some(running) {
     running.schedule.spreads(@room(), @limit - @goal(), @expected_work(), @worst_case())
       and running.schedule.consumed() == 0
@@ -278,6 +300,7 @@ pub fn Pacer.start_cycle(edit self) fails BadReport {
   reserve = @limit - @forecast.goal
   @cycle = Cycle {
     schedule: Schedule(@room(), reserve, @forecast.expected, @forecast.work_to_cover()),
+    held_up: @refused,
   }
 
   @has_new_mess = false
@@ -337,7 +360,8 @@ pub fn Pacer.end_cycle(edit self, outcome: Outcome, freed: Space) fails BadRepor
   spec work = (old self).work_done()
   spec background_work = (old self).background_done()
   spec consumed = (old self).consumed_in_cycle()
-  spec reported = Observation { outcome, work, background_work, consumed }
+  spec held_up = (old self).held_up()
+  spec reported = Observation { outcome, work, background_work, consumed, held_up }
   claim if succeeds { @forecast.has_learned(old @forecast, reported) }
 
   claim if succeeds { @expected_work() >= work }
@@ -349,7 +373,7 @@ pub fn Pacer.end_cycle(edit self, outcome: Outcome, freed: Space) fails BadRepor
   }
 
   // Running out of space is never good news.
-  claim if succeeds and old @refused > 0 { @trigger() < old_trigger or @trigger() == 0 }
+  claim if succeeds and held_up > 0 { @trigger() <= max(old_trigger - held_up, 0) }
 
   // Alone, the background needs `work * consumed / background_work` of space. If that's more than
   // the old trigger left before the goal, the trigger moves earlier, and far enough.
@@ -378,6 +402,7 @@ pub fn Pacer.end_cycle(edit self, outcome: Outcome, freed: Space) fails BadRepor
     work: running.work,
     background_work: running.background_work,
     consumed: running.consumed,
+    held_up: running.held_up,
   }
 
   @release(freed)
@@ -440,6 +465,8 @@ spec fn Pacer.worst_case(self) -> Int {
 spec fn Pacer.work_unasked(self) -> Int { @worst_case() - @work_done() - @totals().owed }
 
 spec fn Pacer.consumed_in_cycle(self) -> Space { @cycle?.consumed else 0 }
+
+spec fn Pacer.held_up(self) -> Space { @cycle?.held_up else 0 }
 
 spec fn Pacer.background_done(self) -> Work { @cycle?.background_work else 0 }
 

@@ -175,7 +175,7 @@ test "a smaller refusal doesn't hide a larger one that still doesn't fit" {
   }
 
   pacer.end_cycle(:completed, freed: 200)
-  expect pacer.room() == 700 and pacer.used < pacer.trigger()
+  expect pacer.room() == 700 and not pacer.has_new_mess
   expect pacer.should_start()
   pacer.release(200)
   expect not pacer.should_start()

@@ -5,7 +5,14 @@ import ./units { Space, Work }
 // An abandoned cycle was given up before its work was done.
 pub type Outcome = completed | abandoned
 
-pub data Observation { outcome: Outcome, work: Work, background_work: Work, consumed: Space }
+pub data Observation {
+  outcome: Outcome,
+  work: Work,
+  background_work: Work,
+  consumed: Space,
+  // The largest refused request that had to wait for the cycle.
+  held_up: Space = 0,
+}
 
 pub type Forecast {
   // The space in use by which a cycle should be over.
@@ -59,6 +66,8 @@ pub fn Forecast.learn(edit self, seen: Observation) {
 
   claim @has_learned(old self, seen)
 
+  // Producers that are refused consume little, which would otherwise look like a quiet cycle.
+  least_runway = if seen.held_up > 0 { @runway + min(seen.held_up, @trigger()) } else { 0 }
   @worst = max(@worst, seen.work)
   match seen.outcome {
     :completed => {
@@ -73,6 +82,7 @@ pub fn Forecast.learn(edit self, seen: Observation) {
     }
   }
 
+  @runway = max(@runway, least_runway)
   proof needs_less(old self, seen, @expected)
 }
 
@@ -113,18 +123,26 @@ pub spec fn Forecast.has_learned(self, before: Forecast, seen: Observation) -> B
     moved(before.expected, seen.work, seen.outcome)
   }
 
+  runway = moved(before.runway, ideal_runway(seen, expected, @goal), seen.outcome)
   @goal == before.goal
     and @worst == max(before.worst, seen.work)
     and @is_guess == (before.is_guess and not is_complete)
     and @expected == expected
-    and @runway == moved(before.runway, ideal_runway(seen, expected, @goal), seen.outcome)
+    and @runway
+      == if seen.held_up > 0 {
+        min(max(runway, before.runway + seen.held_up), @goal)
+      } else {
+        runway
+      }
 }
 
-// The background alone could have done this cycle's work, or the expected work if that's more,
-// within the runway. That leaves a unit of space for rounding, and then a quarter more.
+// No request was held up, and the background alone could have done this cycle's work, or the
+// expected work if that's more, within the runway. That leaves a unit of space for rounding, and
+// then a quarter more.
 pub spec fn Forecast.had_room_to_spare(self, seen: Observation) -> Bool {
   work = max(seen.work, @expected)
-  seen.background_work > 0
+  seen.held_up == 0
+    and seen.background_work > 0
     and 5 * (work * seen.consumed + seen.background_work) <= 4 * @runway * seen.background_work
 }
 

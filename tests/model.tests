@@ -20,6 +20,7 @@ type Cycle {
   room: Int,
   // Who took each unit of space, in order.
   takers: List<Who> = [],
+  held_up: List<Int> = [],
   background: Int = 0,
   assisted: Int = 0,
   credit: Int = 0,
@@ -65,7 +66,7 @@ fn Model.follow(edit self, step: Step) -> Answer {
     }
     :start => {
       if @cycle is not none { return :rejected(:cycle_running) }
-      @cycle = Cycle { room: @limit - @used }
+      @cycle = Cycle { room: @limit - @used, held_up: @refusals }
       @has_mess = false
       @refusals.clear()
     }
@@ -99,7 +100,11 @@ fn Model.follow(edit self, step: Step) -> Answer {
 
 fn Model.consume(edit self, who: Who, amount: Int) -> Answer {
   if @used + amount > @limit {
-    if amount <= @limit { @refusals.push(amount) }
+    if amount <= @limit {
+      @refusals.push(amount)
+      if edit @cycle is some(running) { running.held_up.push(amount) }
+    }
+
     return :refused(OverLimit { wanted: amount, room: @limit - @used })
   }
 
@@ -177,7 +182,9 @@ fn Model.learn(edit self, cycle: Cycle, outcome: Outcome) {
   }
 
   wanted_trigger = (@goal - needed).clamp(0, @goal * 95 / 100)
+  old_trigger = @trigger
   @trigger = @goal - moved(@goal - @trigger, @goal - wanted_trigger, outcome)
+  for amount in cycle.held_up { @trigger = min(@trigger, max(old_trigger - amount, 0)) }
 }
 
 fn moved(estimate: Int, seen: Int, outcome: Outcome) -> Int {
