@@ -67,6 +67,20 @@ test "a producer's extra work helps the others" {
   expect pacer.owed_by(ann) == 40 and pacer.credit() == 0
 }
 
+test "a producer that waits is paid, though the one ahead of it is always back in debt" {
+  var pacer = in_cycle()
+  expect pacer.consume(ann, 20) == 10 and pacer.consume(bob, 10) == 5
+
+  // Ann finishes what the background leaves of each debt before she consumes more.
+  for _ in 0..15 {
+    pacer.background_work(4)
+    pacer.assist(ann, pacer.owed_by(ann))
+    _ = pacer.consume(ann, 20)
+  }
+
+  expect pacer.owed_by(bob) == 0
+}
+
 test "what's owed at a cycle's end is forgiven" {
   var pacer = in_cycle()
   expect pacer.consume(ann, 100) == 50
