@@ -114,6 +114,9 @@ pub port type Pacer {
   claim @is_running() or (@credit() == 0 and @totals().owed == 0)
   claim @credit() <= @work_done()
 
+  // Nobody can stay at the front of the line by running up more debt, so each turn ends.
+  claim every pub method { @books.has_not_stretched_a_turn(old @books) }
+
   // A refusal is remembered until a cycle starts for it or there's room for it, and no longer.
   claim @refused == 0 or @room() < @refused <= @limit
   claim every pub method except [start_cycle] {

@@ -148,3 +148,9 @@ pub spec fn Ledger.has_paid_in_order(self, before: Ledger, helper: Producer?) ->
       or @owed_by(producer) == before.owed_by(producer)
   }
 }
+
+// If others are waiting behind it, the producer at the front owes no more than it did.
+pub spec fn Ledger.has_not_stretched_a_turn(self, before: Ledger) -> Bool {
+  first = @line.first() else return true
+  before.line.size <= 1 or @owed_by(first) <= before.owed_by(first)
+}

@@ -106,6 +106,47 @@ test "the trigger moves earlier after any cycle that a request had to wait for" 
   expect pacing.trigger() < before
 }
 
+// A busy producer pays some of its debt, and then consumes until it owes `debt`.
+data Move { who: Who, pays: u8, debt: u8, background: u8 }
+
+test "a producer that waits is paid after one turn for each producer ahead of it" (
+  first_moves: List<Move>,
+  moves: List<Move>,
+  last_move: Move,
+  own_debt: u8,
+) {
+  // Every unit of space costs 1.
+  plenty = 1_000_000_000
+  settings = Settings {
+    limit: 2 * plenty,
+    worst_work: 0,
+    expected_work: plenty,
+    reserve_percent: 50,
+  }
+
+  var pacing = Pacer(settings)
+  pacing.start_cycle()
+  for move in first_moves { _ = play(edit pacing, move) }
+
+  waiter = 3
+  _ = pacing.consume(waiter, own_debt)
+  var background = 0, turn = 0
+  while pacing.owed_by(waiter) > 0 {
+    expect background < 3 * Int(u8.max_value()) + own_debt
+    background += play(edit pacing, moves.get(turn) else last_move)
+    turn += 1
+  }
+}
+
+// Returns the background work that follows the move.
+fn play(edit pacing: Pacer, move: Move) -> Work {
+  owed = pacing.assist(move.who, min(move.pays, pacing.owed_by(move.who)))
+  _ = pacing.consume(move.who, max(move.debt - owed, 0))
+  work = move.background % 8 + 1
+  pacing.background_work(work)
+  work
+}
+
 test "the totals can outgrow an Int" {
   most = Int.max_value()
   var pacing = Pacer(Settings { limit: most, worst_work: most })
