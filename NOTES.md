@@ -29,7 +29,8 @@
 ## Other rules
 - Credit lapses at a cycle's end, so every cycle begins with none.
 - Spare work pays debtors in the order they fell into debt. One that pays for itself keeps its place
-  until its turn comes. Work that a producer does beyond its own debt is spare work too.
+  until its turn comes, at the front of the line. If its debt grows there, it goes to the back. Work
+  that a producer does beyond its own debt is spare work too.
 - Debt never causes a refusal. Only the limit does.
 - Prices are fixed when a cycle starts, and a release doesn't lower them. Once a cycle has consumed
   all the room that it began with, its worst case has been charged, and released space is free.

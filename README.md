@@ -83,7 +83,8 @@ These hold for any settings and any series of calls, one at a time.
 - No producer owes anything while there's credit.
 - Producers owe, in all, exactly as much as the cycle's work is behind its charges.
 - Spare work pays debtors in the order of their line. A new debtor joins at the back, and nobody has
-  two places.
+  two places. A producer at the front that runs up more debt goes to the back, so one that waits is
+  paid after at most one turn for each producer ahead of it.
 
 **The limit and the prices**
 - Consumption is refused exactly when it would cross the limit, and a refusal charges nothing.

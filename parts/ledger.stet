@@ -53,7 +53,7 @@ pub fn Ledger.charge(edit self, producer: Producer, work: Work) {
     other == producer or @owed_by(other) == (old self).owed_by(other)
   }
 
-  claim @has_queued(old self, producer)
+  claim @has_queued(old self, producer) and @has_not_stretched_a_turn(old self)
 
   covered = min(work, @credit)
   @charged = @charged.checked_add(work) else total_is_full()
@@ -61,7 +61,15 @@ pub fn Ledger.charge(edit self, producer: Producer, work: Work) {
   @paid += covered
   if covered == work { return }
 
-  if not @debts.has(producer) { @line.push_back(producer) }
+  // New debt at the front would be paid ahead of everyone who's waiting, again and again.
+  is_first = @line.first() == producer
+  if is_first {
+    @line.pop_front()
+    prove @line.items().count_of(producer) == 0
+    prove @line.first() != producer
+  }
+
+  if is_first or not @debts.has(producer) { @line.push_back(producer) }
   @debts.get_or_insert(producer, 0) += work - covered
   @owed += work - covered
 }
@@ -131,10 +139,17 @@ pub fn Ledger.close_cycle(edit self) {
 
 // The claims are written in terms of the definitions below, which are never compiled.
 
-// A producer that falls into debt joins the back of the line, unless it has a place already.
+// A producer whose debt grows goes to the back of the line, unless it's still waiting for its turn.
 pub spec fn Ledger.has_queued(self, before: Ledger, producer: Producer) -> Bool {
-  joins = @owed_by(producer) > 0 and not before.line.has(producer)
-  @line.items() == if joins { before.line.items() + [producer] } else { before.line.items() }
+  line = before.line.items()
+  owes_more = @owed_by(producer) > before.owed_by(producer)
+  if owes_more and before.line.first() == producer {
+    @line.items() == line[1..] + [producer]
+  } else if owes_more and not before.line.has(producer) {
+    @line.items() == line + [producer]
+  } else {
+    @line.items() == line
+  }
 }
 
 // Producers have left only from the front of the line, and only when paid in full. Nobody behind

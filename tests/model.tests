@@ -120,6 +120,7 @@ fn Model.consume(edit self, who: Who, amount: Int) -> Answer {
       @paid += 1
     } else {
       cycle.debts[who] += 1
+      if cycle.line.first() == who { _ = cycle.line.remove(0) }
       cycle.line.push_unique(who)
     }
   }
