@@ -84,6 +84,14 @@ test "a background that can't keep up doesn't let usage creep into the reserve" 
   expect run.helped > 0 and run.peak <= goal
 }
 
+test "a cycle that starts on time and takes the expected work stays out of the reserve" {
+  (reserve_percent, own_goal) = each((10, 90_000), (50, 50_000))
+  var pacing = Pacer(Settings { limit: 100_000, worst_work: 100_000, reserve_percent })
+  light = Load { ..usual, work: 2000, live: 0 }
+  _ = settle(edit pacing, light)
+  expect run_cycle(edit pacing, Load { ..light, speed: 0 }).peak <= own_goal
+}
+
 test "a worst case that comes as a surprise still ends within the limit" {
   var pacing = fresh()
   _ = settle(edit pacing, Load { ..usual, work: each(0, 1, 20_000) })
