@@ -299,6 +299,11 @@ pub fn Pacer.start_cycle(edit self) fails BadReport {
       and running.schedule.consumed() == 0
   }
 
+  // A cycle that starts on time has the whole reserve to fall back on.
+  claim if succeeds and @used <= @trigger() and @goal() > 0 and @cycle is some(running) {
+    running.schedule.reserve_space() == @limit - @goal()
+  }
+
   if @is_running() { fail :cycle_running }
   reserve = @limit - @forecast.goal
   @cycle = Cycle {
