@@ -64,8 +64,10 @@ the goal, and the rest of the *worst case* over the reserve. That's the price of
 background stays ahead, its credit pays, and producers are asked for nothing.
 
 The worst case is the largest of `worst_work`, the longest cycle so far and twice the expected work.
-A cycle that starts late has a smaller reserve, of at most half its room. If that leaves no reserve,
-its first unit of space is charged the whole worst case.
+
+A cycle that starts past the trigger may borrow from the reserve, so that the expected work is spread
+over as much space as was planned, or over half its room if that's less. If it starts with one unit
+of room or none, the first unit that's consumed is charged the whole worst case.
 
 A producer's total at each of those two prices is rounded up to a whole unit. So choose a small unit
 of work, such as a byte scanned and not a file.
@@ -88,7 +90,8 @@ These hold for any settings and any series of calls, one at a time.
 
 **The limit and the prices**
 - Consumption is refused exactly when it would cross the limit, and a refusal charges nothing.
-- A cycle starts with the reserve and the two prices described above, and no call changes them.
+- A cycle starts with the reserve and the two prices described above, and no call changes them. One
+  that starts by the trigger has the whole reserve, unless the goal is 0.
 - At each price, a producer is charged in proportion to its own total, rounded up. Its consumption
   never changes another's debt.
 

@@ -294,9 +294,16 @@ pub fn Pacer.start_cycle(edit self) fails BadReport {
   }
 
   claim if succeeds { @held_up() == old @refused }
+
+  spec planned_runway = (old self).goal() - (old self).trigger()
   claim if succeeds and @cycle is some(running) {
-    running.schedule.spreads(@room(), @limit - @goal(), @expected_work(), @worst_case())
-      and running.schedule.consumed() == 0
+    running.schedule.spreads(
+      @room(),
+      planned_runway,
+      @limit - @goal(),
+      @expected_work(),
+      @worst_case(),
+    ) and running.schedule.consumed() == 0
   }
 
   // A cycle that starts on time has the whole reserve to fall back on.
@@ -306,11 +313,9 @@ pub fn Pacer.start_cycle(edit self) fails BadReport {
 
   if @is_running() { fail :cycle_running }
   reserve = @limit - @forecast.goal
-  @cycle = Cycle {
-    schedule: Schedule(@room(), reserve, @forecast.expected, @forecast.work_to_cover()),
-    held_up: @refused,
-  }
-
+  worst = @forecast.work_to_cover()
+  schedule = Schedule(@room(), @forecast.runway, reserve, @forecast.expected, worst)
+  @cycle = Cycle { schedule, held_up: @refused }
   @has_new_mess = false
   @refused = 0
 }

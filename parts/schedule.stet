@@ -61,19 +61,27 @@ pub type Schedule { runway: Stretch, reserve: Stretch }
   claim @runway.space + @reserve.space <= Int.max_value()
   claim @runway.work + @reserve.work <= Int.max_value()
 
-pub fn Schedule.new(room: Space, reserve: Space, expected: Work, worst: Work) -> Schedule {
+// `planned_runway` is the runway of a cycle that starts just at the trigger.
+pub fn Schedule.new(
+  room: Space,
+  planned_runway: Space,
+  reserve: Space,
+  expected: Work,
+  worst: Work,
+) -> Schedule {
   require expected <= worst
 
   claim result.left() == max(room, 1) and result.consumed() == 0
   claim result.work() == worst and result.charged() == 0
-  claim result.spreads(room, reserve, expected, worst)
+  claim result.spreads(room, planned_runway, reserve, expected, worst)
   claim every producer: Producer { result.charged_to(producer) == 0 }
 
   // With no room at all, the first space that's released and consumed again pays for everything.
   space = max(room, 1)
 
-  // A late start shrinks the reserve too, or a sliver of runway would bear all the expected work.
-  held_back = min(reserve, space / 2)
+  // A late start borrows from the reserve, or a sliver of runway would bear all the expected work.
+  least_runway = planned_runway.clamp(1, space.ceil_div(2))
+  held_back = min(reserve, space - least_runway)
   runway_work = if held_back == 0 { worst } else { expected }
   Schedule {
     runway: Stretch { space: space - held_back, work: runway_work },
@@ -144,8 +152,15 @@ pub spec fn Schedule.charged_to(self, producer: Producer) -> Int {
 }
 
 // The expected work is on the runway, and the rest of the worst case is on the reserve.
-pub spec fn Schedule.spreads(self, room: Int, reserve: Int, expected: Int, worst: Int) -> Bool {
-  @reserve.space == min(reserve, room / 2)
+pub spec fn Schedule.spreads(
+  self,
+  room: Int,
+  planned_runway: Int,
+  reserve: Int,
+  expected: Int,
+  worst: Int,
+) -> Bool {
+  @reserve.space == min(reserve, max(room / 2, room - max(planned_runway, 1)))
     and @runway.space == max(room, 1) - @reserve.space
     and @runway.work == (if @reserve.space > 0 { expected } else { worst })
     and @reserve.work == worst - @runway.work

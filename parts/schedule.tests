@@ -1,6 +1,6 @@
 // The runway is 800 at a half each, and the reserve is 200 at 3 each.
 fn usual() -> Schedule {
-  Schedule(room: 1000, reserve: 200, expected: 400, worst: 1000)
+  Schedule(room: 1000, planned_runway: 800, reserve: 200, expected: 400, worst: 1000)
 }
 
 test "the runway pays for the expected work, and the reserve for the rest" {
@@ -25,21 +25,29 @@ test "space costs the same in pieces as all at once" (pieces: List<u8>) {
 }
 
 test "a late start leaves half of the room as runway" {
-  var schedule = Schedule(room: 100, reserve: 200, expected: 400, worst: 1000)
+  var schedule = Schedule(room: 100, planned_runway: 800, reserve: 200, expected: 400, worst: 1000)
   expect schedule.consume(1, 1) == 8
   expect schedule.consume(1, 49) == 392
   expect schedule.consume(1, 1) == 12
 }
 
+test "a late start borrows no more of the reserve than makes up the planned runway" {
+  var schedule = Schedule(room: 100, planned_runway: 40, reserve: 200, expected: 400, worst: 1000)
+  expect schedule.consume(1, 40) == 400
+  expect schedule.consume(1, 1) == 10
+}
+
 test "with no room for a reserve, the first unit pays for the worst case" {
-  var schedule = Schedule(room: each(0, 1), reserve: 200, expected: 400, worst: 1000)
+  var schedule =
+    Schedule(room: each(0, 1), planned_runway: 800, reserve: 200, expected: 400, worst: 1000)
   expect schedule.consume(1, 0) == 0
   expect schedule.consume(1, 1) == 1000
 }
 
 test "the largest numbers are priced exactly" {
   most = Int.max_value()
-  var schedule = Schedule(room: most, reserve: 1, expected: most - 1, worst: most)
+  var schedule =
+    Schedule(room: most, planned_runway: 1, reserve: 1, expected: most - 1, worst: most)
   expect schedule.consume(1, most - 2) == most - 2
   expect schedule.consume(1, 2) == 2
 }

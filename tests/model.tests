@@ -136,8 +136,9 @@ fn Model.bill(self, cycle: Cycle, who: Who) -> Int {
     return if cycle.takers.first() == who { worst } else { 0 }
   }
 
-  reserve = min(@limit - @goal, cycle.room / 2)
-  runway = cycle.room - reserve
+  var runway = max(cycle.room - (@limit - @goal), 1)
+  while runway < @goal - @trigger and 2 * runway < cycle.room { runway += 1 }
+  reserve = cycle.room - runway
   on_runway = cycle.takers.first_items(runway).count(taker => taker == who)
   in_reserve = cycle.takers.first_items(cycle.room).count(taker => taker == who) - on_runway
   (on_runway * @expected).ceil_div(runway) + (in_reserve * (worst - @expected)).ceil_div(reserve)
