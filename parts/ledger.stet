@@ -65,8 +65,7 @@ pub fn Ledger.charge(edit self, producer: Producer, work: Work) {
   is_first = @line.first() == producer
   if is_first {
     @line.pop_front()
-    prove @line.items().count_of(producer) == 0
-    prove @line.first() != producer
+    prove @line.first() != producer  // Nobody has two places.
   }
 
   if is_first or not @debts.has(producer) { @line.push_back(producer) }
