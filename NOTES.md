@@ -6,7 +6,20 @@
 - **Has space run out when a request is refused with room left?** We say no, so a large request can
   be refused while most of the cycle is still to do, and its producer isn't asked to help. Charging
   for a refusal would hurry the cycle, but the spec charges for what's consumed. Rule 5 says what's
-  promised instead.
+  promised instead. With no background cleaner, such a producer is refused for good unless it
+  cleans unasked. So is every producer in a cycle that starts full, or that outlasts its worst case.
+- **Should a producer that waits count as wanting more room?** We say no, since the pacer has no
+  clock and sees only what's consumed. So after a late start, producers that wait out their debts
+  look quiet, and the trigger can move later though they were stalled for most of the cycle. It
+  comes back once cycles start on time. The alternative is for the user to report the waiting.
+- **Who pays in a cycle that starts full?** The first producer to consume released space is charged
+  the whole worst case, and the rest of that space is free. That keeps rule 5 at the expense of rule
+  4. The alternative is to set prices again when space is released.
+- **May rounding charge more than the worst case?** We say yes. Each producer's total is rounded up,
+  so 10,000 producers that take a unit each are charged at least 10,000. The alternative is one
+  running total, which could put every unit on the same producer.
+- **Should the trigger leave room for the largest request?** We say no. A refusal moves it earlier,
+  but easy cycles move it back, so requests larger than the reserve can be refused now and then.
 - **Is a charge that credit covers still a charge?** We say yes. It counts as charged and as paid,
   and the producer isn't asked to help. So "behind" means that charges have outrun the work done.
 - **Does background work pay debts that already stand?** We say yes, since otherwise a producer

@@ -48,12 +48,14 @@ report that makes no sense, such as work outside a cycle, fails with `BadReport`
 nothing, so collect every worker's report before you end a cycle.
 
 A request that's larger than the room is refused even if the cycle has work left, and its producer
-isn't asked to help. It can wait for the cycle, or do work anyway and report it to `assist`. To make
-that rare, keep requests small beside the reserve: one for 1% of the cycle's reserve is only refused
-once 99% of the worst case is done or owed.
+isn't asked to help. It can wait for the cycle, or do work anyway and report it to `assist`. **With
+no background cleaner it has to do the work,** or the cycle may never end. To make refusals rare,
+keep requests small beside the reserve: one for 1% of the cycle's reserve is only refused once 99%
+of the worst case is done or owed.
 
 To share a pacer between tasks or cores, declare `locked port Pacing = Pacer`, and call
-`Pacing.consume(…)` and the rest inside `with Pacing = Pacer(settings) { … }`.
+`Pacing.consume(…)` and the rest inside `with Pacing = Pacer(settings) { … }`. A port has no
+fields, so read `room()` there in place of `used` and `limit`.
 
 Calls take constant time (amortized). Memory grows with the producers seen in the current cycle.
 
@@ -65,9 +67,9 @@ background stays ahead, its credit pays, and producers are asked for nothing.
 
 The worst case is the largest of `worst_work`, the longest cycle so far and twice the expected work.
 
-A cycle that starts past the trigger may borrow from the reserve, so that the expected work is spread
-over as much space as was planned, or over half its room if that's less. If it starts with one unit
-of room or none, the first unit that's consumed is charged the whole worst case.
+A cycle that starts past the trigger may borrow from the reserve, so that the expected work is
+spread over as much space as was planned, or over half its room if that's less. If it starts with
+one unit of room or none, the first unit that's consumed is charged the whole worst case.
 
 A producer's total at each of those two prices is rounded up to a whole unit. So choose a small unit
 of work, such as a byte scanned and not a file.
@@ -85,8 +87,8 @@ These hold for any settings and any series of calls, one at a time.
 - No producer owes anything while there's credit.
 - Producers owe, in all, exactly as much as the cycle's work is behind its charges.
 - Spare work pays debtors in the order of their line. A new debtor joins at the back, and nobody has
-  two places. A producer at the front that runs up more debt goes to the back, so one that waits is
-  paid after at most one turn for each producer ahead of it.
+  two places. A producer at the front that runs up more debt goes to the back, so it can't keep
+  the others waiting.
 
 **The limit and the prices**
 - Consumption is refused exactly when it would cross the limit, and a refusal charges nothing.
@@ -115,8 +117,8 @@ These hold for any settings and any series of calls, one at a time.
 - Only `end_cycle` changes the trigger and the expected work. It does so exactly as NOTES.md says,
   from the outcome, the work, the consumption and the refusals. No work that's reported to `assist`
   counts as background work.
-- If a refused request had to wait for the cycle, the trigger moves earlier by at least its size, or
-  else to 0.
+- If a refused request no larger than the limit had to wait for the cycle, the trigger moves earlier
+  by at least its size, or else to 0.
 - If the background alone would have needed more room than the trigger left before the goal, the
   trigger moves earlier. It moves far enough that, at the same speeds, the background could do the
   expected work alone, or else to 0.
@@ -125,6 +127,8 @@ These hold for any settings and any series of calls, one at a time.
   goal.
 - An abandoned cycle never lowers the expected work or moves the trigger later. The expected work is
   never less than the last cycle took.
+- The room that the background needed is judged by what was consumed. Producers that wait out their
+  debts consume less, so the trigger can move later after a cycle that stalled them.
 
 No arithmetic in the package overflows. While memory lasts, it has no panics but those below.
 
@@ -136,6 +140,7 @@ No arithmetic in the package overflows. While memory lasts, it has no panics but
 ## What's only tested
 - Over many cycles, the trigger settles where a steady load needs no help, and follows a load that
   changes.
+- How much background work a producer that waits has to wait for, in all.
 - Which `BadReport` a bad report gets, the numbers in an `OverLimit`, and their messages.
 - Sharing a pacer between cores.
 - That calls stay quick with 300,000 producers. No test measures memory.
