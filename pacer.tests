@@ -207,6 +207,57 @@ test "a cycle that a request had to wait for moves the trigger earlier by that r
   expect pacer.trigger() == 450 - 150
 }
 
+// Its goal is 900 and its trigger 450. The cycle has started late, and Ann owes 100.
+fn with_ann_waiting() -> Pacer {
+  var pacer = Pacer(Settings { limit: 1000, worst_work: 1000, expected_work: 200 })
+  _ = pacer.consume(ann, 800)
+  pacer.start_cycle()
+  expect pacer.consume(ann, 50) == 100
+  pacer
+}
+
+test "a cycle in which a producer waited for all the work moves the trigger earlier" {
+  var pacer = with_ann_waiting()
+  pacer.background_work(100)
+  expect pacer.consume(ann, 50) == 100
+  pacer.background_work(100)
+  pacer.end_cycle(:completed, freed: 600)
+  expect pacer.trigger() == 337 and pacer.expected_work() == 200
+}
+
+test "a background that fell behind moves the trigger earlier even if the cycle is abandoned" {
+  var pacer = with_ann_waiting()
+  pacer.background_work(100)
+  pacer.end_cycle(:abandoned, freed: 0)
+  expect pacer.trigger() == 337
+}
+
+test "the background has fallen behind only if more than half of its work paid debts" {
+  var pacer = with_ann_waiting()
+  (work, trigger) = each((200, 547), (199, 337))
+  pacer.background_work(work)
+  pacer.end_cycle(:completed, freed: 600)
+  expect pacer.trigger() == trigger
+}
+
+test "a debt that a producer's work paid isn't held against the background" {
+  var pacer = with_ann_waiting()
+  pacer.assist(each(ann, bob), 100)
+  pacer.background_work(100)
+  pacer.end_cycle(:completed, freed: 600)
+  expect pacer.trigger() == 532
+}
+
+test "a refusal and a background that fell behind move the trigger by the larger of their moves" {
+  var pacer = Pacer(Settings { limit: 1000, worst_work: 1000, expected_work: 200 })
+  _ = pacer.consume(ann, 800)
+  pacer.start_cycle()
+  expect pacer.consume(bob, 300) fails OverLimit { .. }
+  for _ in 0..2 { pacer.background_work(pacer.consume(ann, 50)) }
+  pacer.end_cycle(:completed, freed: 600)
+  expect pacer.trigger() == 150
+}
+
 test "a request for nothing gives a quiet program no reason to clean again" {
   var pacer = Pacer(Settings { limit: 1000, worst_work: 1000, used: 950 })
   pacer.start_cycle()

@@ -126,6 +126,33 @@ fn refusals_in_cycle(edit pacing: Pacer, load: Load) -> Int {
   refusals
 }
 
+test "a producer that waits out its debts is seldom stalled, though every cycle starts late" {
+  live = 30_000
+  work = 30_000
+  settings = Settings { limit: 100_000, worst_work: 100_000, expected_work: work, used: live }
+  var pacing = Pacer(settings), cycles = 0, ticks = 0, stalled = 0, due_for = 0, garbage = 0
+  while cycles < 40 {
+    due_for = if pacing.should_start() { due_for + 1 } else { 0 }
+    if due_for >= 1000 {
+      pacing.start_cycle()
+      garbage = pacing.used - live
+    }
+
+    if pacing.is_running() { pacing.background_work(20) }
+
+    // A refusal fails the test, since nothing catches it.
+    if pacing.owed_by(0) > 0 { stalled += 1 } else { _ = pacing.consume(0, 10) }
+    if pacing.work_done() >= work {
+      pacing.end_cycle(:completed, garbage)
+      cycles += 1
+    }
+
+    ticks += 1
+  }
+
+  expect stalled * 100 / ticks < 2
+}
+
 type Brief { work: u8, speed: u8 }
 
 test "no cycle that starts with room runs out of it" (limit: u8, cycles: List<Brief>) {
