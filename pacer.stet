@@ -62,13 +62,15 @@ type Cycle {
   schedule: Schedule,
   work: Work = 0,
   background_work: Work = 0,
+  // The part of the background's work that paid debts, and so came too late to be credit.
+  late_work: Work = 0,
   // Releases let this outgrow the room that the schedule prices. It stops at the largest Int, which
   // loses nothing, since the forecast treats all amounts from the goal up alike.
   consumed: Space = 0,
   // The largest refused request that had to wait for this cycle, even if there's room for it now.
   held_up: Space,
 }
-  claim @background_work <= @work
+  claim @late_work <= @background_work <= @work
 
 pub port type Pacer {
   pub readonly limit: Space,
@@ -103,7 +105,7 @@ pub port type Pacer {
   }
 
   claim every pub method except [background_work, end_cycle] {
-    @background_done() == (old self).background_done()
+    @background_done() == (old self).background_done() and @late_work() == (old self).late_work()
   }
 
   claim every pub method except [consume, start_cycle, end_cycle] {
@@ -325,11 +327,13 @@ pub fn Pacer.background_work(edit self, work: Work) fails BadReport {
   claim succeeds == (old self).accepts(work)
   claim if succeeds { @has_counted(old self, work) } else { identical(self, old self) }
   claim if succeeds { @background_done() == (old self).background_done() + work }
+  claim @late_work() - (old self).late_work() == (old self).totals().owed - @totals().owed
   claim @books.has_paid_in_order(old @books, helper: none)
 
   edit running = @cycle else fail :no_cycle
   running.work = running.work.checked_add(work) else fail :too_much_work
   running.background_work += work
+  running.late_work += Int(min(@books.owed, work))
   @books.earn(work)
 }
 
@@ -387,6 +391,11 @@ pub fn Pacer.end_cycle(edit self, outcome: Outcome, freed: Space) fails BadRepor
 
   // Running out of space is never good news.
   claim if succeeds and held_up > 0 { @trigger() <= max(old_trigger - held_up, 0) }
+
+  // Nor is a background that spent most of its work on debts, however little was consumed.
+  claim if succeeds and 2 * (old self).late_work() > background_work {
+    @trigger() == 0 or 4 * (old_trigger - @trigger()) >= @goal() - old_trigger
+  }
 
   // Alone, the background needs `work * consumed / background_work` of space. If that's more than
   // the old trigger left before the goal, the trigger moves earlier, and far enough.
@@ -482,6 +491,8 @@ spec fn Pacer.consumed_in_cycle(self) -> Space { @cycle?.consumed else 0 }
 spec fn Pacer.held_up(self) -> Space { @cycle?.held_up else 0 }
 
 spec fn Pacer.background_done(self) -> Work { @cycle?.background_work else 0 }
+
+spec fn Pacer.late_work(self) -> Work { @cycle?.late_work else 0 }
 
 spec fn Pacer.accepts(self, work: Work) -> Bool {
   @is_running() and @work_done() + work <= Int.max_value()

@@ -106,6 +106,38 @@ test "the trigger moves earlier after any cycle that a request had to wait for" 
   expect pacing.trigger() < before
 }
 
+// The producer consumes, or waits if it's in debt. Then it helps, and then the background works.
+data Tick { who: Who, bite: u8, help: u8?, background: u8 }
+
+test "the trigger moves earlier after any cycle whose background mostly paid debts" (
+  used: u8,
+  cycles: List<(List<Tick>, Outcome)>,
+) {
+  goal = 270
+  var pacing = Pacer(Settings { limit: 300, worst_work: 3000, used })
+  for (ticks, outcome) in cycles {
+    pacing.start_cycle()
+    var background = 0, debts_paid: i128 = 0
+    for tick in ticks {
+      if pacing.owed_by(tick.who) == 0 {
+        _ = pacing.consume(tick.who, min(tick.bite % 20, pacing.room()))
+      }
+
+      pacing.assist(tick.who, tick.help else 0)
+      owed_before = debts(pacing)
+      pacing.background_work(tick.background)
+      background += tick.background
+      debts_paid += owed_before - debts(pacing)
+    }
+
+    before = pacing.trigger()
+    pacing.end_cycle(outcome, freed: max(pacing.used - used, 0))
+    if 2 * debts_paid > background {
+      expect pacing.trigger() <= max(before - (goal - before).ceil_div(4), 0)
+    }
+  }
+}
+
 // A busy producer pays some of its debt, and then consumes until it owes `debt`.
 data Move { who: Who, pays: u8, debt: u8, background: u8 }
 
