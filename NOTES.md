@@ -8,10 +8,6 @@
   for a refusal would hurry the cycle, but the spec charges for what's consumed. Rule 5 says what's
   promised instead. With no background cleaner, such a producer is refused for good unless it
   cleans unasked. So is every producer in a cycle that starts full, or that outlasts its worst case.
-- **Should a producer that waits count as wanting more room?** We say no, since the pacer has no
-  clock and sees only what's consumed. So after a late start, producers that wait out their debts
-  look quiet, and the trigger can move later though they were stalled for most of the cycle. It
-  comes back once cycles start on time. The alternative is for the user to report the waiting.
 - **Who pays in a cycle that starts full?** The first producer to consume released space is charged
   the whole worst case, and the rest of that space is free. That keeps rule 5 at the expense of rule
   4. The alternative is to set prices again when space is released.
@@ -38,6 +34,8 @@
      cycle's reserve.
 6. The trigger moves earlier when background cleanup needed more room, and later when it needed less.
    A cycle that held up a request needed more.
+7. A cycle in which the background fell behind never moves the trigger later, however little room it
+   seemed to need.
 
 ## Other rules
 - Credit lapses at a cycle's end, so every cycle begins with none.
@@ -57,6 +55,9 @@
 - A cycle holds up each request, no larger than the limit, that's refused while it runs or that's
   still short of room when it starts. Whatever else the cycle showed, the trigger then moves earlier
   by at least the largest of them, or to 0.
+- In judging whether the background fell behind, work reported to `assist` counts on neither side,
+  and a charge that credit covers never stood as a debt. The quarter that the trigger then moves by
+  is rounded up, and isn't added to any other move.
 - The room that the background needed is judged by all that producers consumed during the cycle,
   even space that was released and consumed again.
 - An abandoned cycle can only raise the expected work and move the trigger earlier.

@@ -78,6 +78,11 @@ After each cycle, the pacer updates the expected work, and sets the trigger so t
 could do that work alone with a quarter to spare. It believes bad news at once, and good news slowly.
 If a refused request had to wait for the cycle, the trigger moves earlier by at least its size.
 
+The background *fell behind* in a cycle if more than half of the work reported to `background_work`
+paid debts that already stood. After such a cycle, completed or abandoned, the trigger moves earlier
+by at least a quarter of its distance from the goal, or to 0. Where several of these rules move it,
+the one that moves it furthest wins.
+
 ## What's proved
 These hold for any settings and any series of calls, one at a time.
 
@@ -115,20 +120,23 @@ These hold for any settings and any series of calls, one at a time.
 
 **The trigger**
 - Only `end_cycle` changes the trigger and the expected work. It does so exactly as NOTES.md says,
-  from the outcome, the work, the consumption and the refusals. No work that's reported to `assist`
-  counts as background work.
+  from the outcome, the work, the debts that the background paid, the consumption and the refusals.
+  No work that's reported to `assist` counts as background work.
 - If a refused request no larger than the limit had to wait for the cycle, the trigger moves earlier
   by at least its size, or else to 0.
+- If the background fell behind, the trigger moves earlier by at least a quarter of its distance from
+  the goal, or else to 0. It never moves later.
 - If the background alone would have needed more room than the trigger left before the goal, the
   trigger moves earlier. It moves far enough that, at the same speeds, the background could do the
   expected work alone, or else to 0.
 - If it would have needed less, even with a quarter and a little rounding to spare, and even for the
-  expected work, a completed cycle that held up no request moves the trigger later, up to 95% of the
-  goal.
+  expected work, a completed cycle moves the trigger later, up to 95% of the goal. That's unless it
+  held up a request or the background fell behind.
 - An abandoned cycle never lowers the expected work or moves the trigger later. The expected work is
   never less than the last cycle took.
 - The room that the background needed is judged by what was consumed. Producers that wait out their
-  debts consume less, so the trigger can move later after a cycle that stalled them.
+  debts consume less, so the trigger can still move later after a cycle in which they waited for half
+  of the background's work, or less.
 
 No arithmetic in the package overflows. While memory lasts, it has no panics but those below.
 
@@ -139,7 +147,7 @@ No arithmetic in the package overflows. While memory lasts, it has no panics but
 
 ## What's only tested
 - Over many cycles, the trigger settles where a steady load needs no help, and follows a load that
-  changes.
+  changes. Producers that wait out their debts are seldom stalled, even if cycles start late.
 - How much background work a producer that waits has to wait for, in all.
 - Which `BadReport` a bad report gets, the numbers in an `OverLimit`, and their messages.
 - Sharing a pacer between cores.

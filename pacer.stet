@@ -376,9 +376,10 @@ pub fn Pacer.end_cycle(edit self, outcome: Outcome, freed: Space) fails BadRepor
   // The forecast learns from just what was reported.
   spec work = (old self).work_done()
   spec background_work = (old self).background_done()
+  spec late_work = (old self).late_work()
   spec consumed = (old self).consumed_in_cycle()
   spec held_up = (old self).held_up()
-  spec reported = Observation { outcome, work, background_work, consumed, held_up }
+  spec reported = Observation { outcome, work, background_work, late_work, consumed, held_up }
   claim if succeeds { @forecast.has_learned(old @forecast, reported) }
 
   claim if succeeds { @expected_work() >= work }
@@ -393,7 +394,7 @@ pub fn Pacer.end_cycle(edit self, outcome: Outcome, freed: Space) fails BadRepor
   claim if succeeds and held_up > 0 { @trigger() <= max(old_trigger - held_up, 0) }
 
   // Nor is a background that spent most of its work on debts, however little was consumed.
-  claim if succeeds and 2 * (old self).late_work() > background_work {
+  claim if succeeds and 2 * late_work > background_work {
     @trigger() == 0 or 4 * (old_trigger - @trigger()) >= @goal() - old_trigger
   }
 
@@ -423,6 +424,7 @@ pub fn Pacer.end_cycle(edit self, outcome: Outcome, freed: Space) fails BadRepor
     outcome,
     work: running.work,
     background_work: running.background_work,
+    late_work: running.late_work,
     consumed: running.consumed,
     held_up: running.held_up,
   }

@@ -9,6 +9,8 @@ pub data Observation {
   outcome: Outcome,
   work: Work,
   background_work: Work,
+  // The part of the background's work that paid debts.
+  late_work: Work = 0,
   consumed: Space,
   // The largest refused request that had to wait for the cycle.
   held_up: Space = 0,
@@ -66,8 +68,12 @@ pub fn Forecast.learn(edit self, seen: Observation) {
 
   claim @has_learned(old self, seen)
 
-  // Producers that are refused consume little, which would otherwise look like a quiet cycle.
-  least_runway = if seen.held_up > 0 { @runway + min(seen.held_up, @trigger()) } else { 0 }
+  // Producers that are refused, or that wait out their debts, consume little. That would otherwise
+  // look like a quiet cycle.
+  fell_behind = seen.late_work > seen.background_work / 2
+  least_move = max(seen.held_up, if fell_behind { @runway.ceil_div(4) } else { 0 })
+  least_runway = if least_move > 0 { @runway + min(least_move, @trigger()) } else { 0 }
+
   @worst = max(@worst, seen.work)
   match seen.outcome {
     :completed => {
@@ -123,28 +129,29 @@ pub spec fn Forecast.has_learned(self, before: Forecast, seen: Observation) -> B
     moved(before.expected, seen.work, seen.outcome)
   }
 
-  runway = moved(before.runway, ideal_runway(seen, expected, @goal), seen.outcome)
+  usual = moved(before.runway, ideal_runway(seen, expected, @goal), seen.outcome)
+  for_refusals = if seen.held_up > 0 { before.runway + seen.held_up } else { 0 }
+  for_debts = if seen.kept_up() { 0 } else { (5 * before.runway).ceil_div(4) }
   @goal == before.goal
     and @worst == max(before.worst, seen.work)
     and @is_guess == (before.is_guess and not is_complete)
     and @expected == expected
-    and @runway
-      == if seen.held_up > 0 {
-        min(max(runway, before.runway + seen.held_up), @goal)
-      } else {
-        runway
-      }
+    and @runway == min(max(usual, max(for_refusals, for_debts)), @goal)
 }
 
-// No request was held up, and the background alone could have done this cycle's work, or the
-// expected work if that's more, within the runway. That leaves a unit of space for rounding, and
-// then a quarter more.
+// No request was held up, and the background kept up. Alone, it could have done this cycle's work,
+// or the expected work if that's more, within the runway. That leaves a unit of space for rounding,
+// and then a quarter more.
 pub spec fn Forecast.had_room_to_spare(self, seen: Observation) -> Bool {
   work = max(seen.work, @expected)
   seen.held_up == 0
+    and seen.kept_up()
     and seen.background_work > 0
     and 5 * (work * seen.consumed + seen.background_work) <= 4 * @runway * seen.background_work
 }
+
+// At most half of the background's work paid debts.
+spec fn Observation.kept_up(self) -> Bool { 2 * @late_work <= @background_work }
 
 // An estimate rises to a sample at once. Only a completed cycle lowers it, by a quarter of the way.
 spec fn moved(estimate: Int, sample: Int, outcome: Outcome) -> Int {

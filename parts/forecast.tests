@@ -19,6 +19,21 @@ test "a cycle that needed help moves the trigger earlier" {
   expect forecast.trigger() == 1000 - 750
 }
 
+test "a background that fell behind moves the trigger by a quarter, unless it needed more" {
+  var forecast = fresh()
+  (consumed, trigger) = each((1, 500 - 125), (600, 1000 - 750))
+  forecast.learn(Observation { ..completed(300, 300, consumed), late_work: 151 })
+  expect forecast.trigger() == trigger
+}
+
+test "a background that keeps falling behind moves the trigger to 0" {
+  var forecast = fresh()
+  for trigger in [375, 218, 22, 0, 0] {
+    forecast.learn(Observation { ..completed(300, 300, 1), late_work: 300 })
+    expect forecast.trigger() == trigger
+  }
+}
+
 test "cycles with room to spare move the trigger later, until it fits" {
   var forecast = fresh()
   easy = completed(work: 300, background_work: 300, consumed: 80)

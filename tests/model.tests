@@ -22,6 +22,7 @@ type Cycle {
   takers: List<Who> = [],
   held_up: List<Int> = [],
   background: Int = 0,
+  paid_by_background: Int = 0,
   assisted: Int = 0,
   credit: Int = 0,
   debts: [Int; 3] = [0; 3],
@@ -73,7 +74,11 @@ fn Model.follow(edit self, step: Step) -> Answer {
     :background(work) => {
       edit cycle = @cycle else return :rejected(:no_cycle)
       cycle.background += work
-      for _ in 0..work { @paid += cycle.spend_unit() }
+      for _ in 0..work {
+        payment = cycle.spend_unit()
+        @paid += payment
+        cycle.paid_by_background += payment
+      }
     }
     :assist(who, work) => {
       edit cycle = @cycle else return :rejected(:no_cycle)
@@ -187,6 +192,9 @@ fn Model.learn(edit self, cycle: Cycle, outcome: Outcome) {
   old_trigger = @trigger
   @trigger = @goal - moved(@goal - @trigger, @goal - wanted_trigger, outcome)
   for amount in cycle.held_up { @trigger = min(@trigger, max(old_trigger - amount, 0)) }
+  if 2 * cycle.paid_by_background > cycle.background {
+    while @trigger > 0 and 4 * (old_trigger - @trigger) < @goal - old_trigger { @trigger -= 1 }
+  }
 }
 
 fn moved(estimate: Int, seen: Int, outcome: Outcome) -> Int {
