@@ -114,6 +114,51 @@ test "a refused producer can finish the cycle unasked, even one that began with 
   expect pacer.consume(ann, 101) == 0
 }
 
+fn started_full() -> Pacer {
+  var pacer = Pacer(Settings { limit: 1000, worst_work: 1000, expected_work: 200, used: 1000 })
+  pacer.start_cycle()
+  pacer
+}
+
+test "producers share the cost of space that's released in a cycle that started full" {
+  var pacer = started_full()
+  pacer.background_work(100)
+  pacer.release(600)
+  expect pacer.consume(ann, 1) == 0 and pacer.credit() == 99
+  expect pacer.consume(bob, 599) == 901
+  expect pacer.totals().charged == 1001
+}
+
+test "each release sets the prices again, until something is consumed" {
+  var pacer = started_full()
+  pacer.release(200)
+  pacer.release(400)
+  expect pacer.consume(ann, 100) == 40
+  pacer.release(300)
+  expect pacer.consume(bob, 100) == 40
+}
+
+test "a refused request or a request for nothing doesn't fix the prices" {
+  var pacer = started_full()
+  expect pacer.consume(ann, 300) fails OverLimit { .. }
+  expect pacer.consume(ann, 0) == 0
+  pacer.release(600)
+  expect pacer.consume(ann, 100) == 40
+
+  // The request was held up all the same.
+  pacer.background_work(200)
+  pacer.end_cycle(:completed, freed: 0)
+  expect pacer.trigger() == 450 - 300
+}
+
+test "a cycle that consumes its last scraps before any release charges the worst case for them" {
+  var pacer = Pacer(Settings { limit: 1000, worst_work: 1000, expected_work: 200, used: 998 })
+  pacer.start_cycle()
+  expect pacer.consume(ann, 2) == 1000
+  pacer.release(600)
+  expect pacer.consume(bob, 600) == 0
+}
+
 test "reports that make no sense are rejected" {
   var pacer = in_cycle()
   expect pacer.start_cycle() fails :cycle_running
