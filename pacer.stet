@@ -135,6 +135,18 @@ pub port type Pacer {
   claim if @cycle is some(running) { @has_new_mess == (running.consumed > 0) }
   claim if @cycle is some(running) { (running.consumed > 0) == (running.schedule.consumed() > 0) }
 
+  // Until a cycle has consumed something, it's priced for all the room that there is, however that
+  // came to be free.
+  claim if @cycle is some(running) and running.consumed == 0 {
+    running.schedule.spreads(
+      @room(),
+      @goal() - @trigger(),
+      @limit - @goal(),
+      @expected_work(),
+      @worst_case(),
+    )
+  }
+
   // Producers owe exactly as much as the work done is behind the schedule.
   claim if @cycle is some(running) {
     @books.owed - @books.credit == running.schedule.charged() - running.work
@@ -296,17 +308,6 @@ pub fn Pacer.start_cycle(edit self) fails BadReport {
   }
 
   claim if succeeds { @held_up() == old @refused }
-
-  spec planned_runway = (old self).goal() - (old self).trigger()
-  claim if succeeds and @cycle is some(running) {
-    running.schedule.spreads(
-      @room(),
-      planned_runway,
-      @limit - @goal(),
-      @expected_work(),
-      @worst_case(),
-    ) and running.schedule.consumed() == 0
-  }
 
   // A cycle that starts on time has the whole reserve to fall back on.
   claim if succeeds and @used <= @trigger() and @goal() > 0 and @cycle is some(running) {

@@ -106,6 +106,37 @@ test "the trigger moves earlier after any cycle that a request had to wait for" 
   expect pacing.trigger() < before
 }
 
+test "space that's released before any is consumed costs what it would have from the start" (
+  room: u8,
+  releases: List<(u8, u8)>,  // Each is some space, and the background's work before it.
+  expected: u8,
+  bites: List<(Who, u8)>,
+) {
+  freed = releases.sum(((space, _)) => Int(space))
+  settings = Settings { limit: room + freed + 100, worst_work: 1000, expected_work: Int(expected) }
+  var released = Pacer(Settings { ..settings, used: freed + 100 })
+  var free_already = Pacer(Settings { ..settings, used: 100 })
+  released.start_cycle()
+  free_already.start_cycle()
+  for (space, work) in releases {
+    expect released.consume(0, released.room() + 1) fails OverLimit { .. }
+    expect released.consume(0, 0) == 0
+    released.background_work(work)
+    free_already.background_work(work)
+    released.release(space)
+  }
+
+  for (who, bite) in bites {
+    amount = min(Int(bite), released.room())
+    expect released.consume(who, amount) == free_already.consume(who, amount)
+  }
+
+  rest = released.room()
+  expect released.consume(1, rest) == free_already.consume(1, rest)
+  expect released.totals() == free_already.totals() and released.credit() == free_already.credit()
+  if room + freed > 0 { expect released.work_done() + released.totals().owed >= 1000 }
+}
+
 // The producer consumes, or waits if it's in debt. Then it helps, and then the background works.
 data Tick { who: Who, bite: u8, help: u8?, background: u8 }
 
