@@ -8,9 +8,6 @@
   for a refusal would hurry the cycle, but the spec charges for what's consumed. Rule 5 says what's
   promised instead. With no background cleaner, such a producer is refused for good unless it
   cleans unasked. So is every producer in a cycle that starts full, or that outlasts its worst case.
-- **Who pays in a cycle that starts full?** The first producer to consume released space is charged
-  the whole worst case, and the rest of that space is free. That keeps rule 5 at the expense of rule
-  4. The alternative is to set prices again when space is released.
 - **May rounding charge more than the worst case?** We say yes. Each producer's total is rounded up,
   so 10,000 producers that take a unit each are charged at least 10,000. The alternative is one
   running total, which could put every unit on the same producer.
@@ -36,6 +33,10 @@
    A cycle that held up a request needed more.
 7. A cycle in which the background fell behind never moves the trigger later, however little room it
    seemed to need.
+8. Space that's released before a cycle's first consumption is priced as if it had been free from the
+   start.
+9. However prices were set, the worst case is done or owed by the time the last unit of space is
+   consumed.
 
 ## Other rules
 - Credit lapses at a cycle's end, so every cycle begins with none.
@@ -43,8 +44,9 @@
   until its turn comes, at the front of the line. If its debt grows there, it goes to the back. Work
   that a producer does beyond its own debt is spare work too.
 - Debt never causes a refusal. Only the limit does.
-- Prices are fixed when a cycle starts, and a release doesn't lower them. Once a cycle has consumed
-  all the room that it began with, its worst case has been charged, and released space is free.
+- Prices are fixed by a cycle's first consumption, which a refused request or a request for nothing
+  isn't. Once a cycle has consumed all the room that it had then, its worst case has been charged,
+  and released space is free.
 - A cycle that starts with no room asks nothing of producers until space is released and consumed.
 - The first trigger is half the goal, and no trigger is later than 95% of it. After a cycle in which
   producers consumed space and did all the work, the trigger is 0.

@@ -68,8 +68,13 @@ background stays ahead, its credit pays, and producers are asked for nothing.
 The worst case is the largest of `worst_work`, the longest cycle so far and twice the expected work.
 
 A cycle that starts past the trigger may borrow from the reserve, so that the expected work is
-spread over as much space as was planned, or over half its room if that's less. If it starts with
-one unit of room or none, the first unit that's consumed is charged the whole worst case.
+spread over as much space as was planned, or over half its room if that's less. With just one unit of
+room, that unit is charged the whole worst case.
+
+Until something has been consumed in a cycle, each `release` sets its prices again, to what they'd be
+had it started with the room that there now is. From the first unit consumed, they're fixed. So **a
+cycle that consumes its last scraps of room before any release still charges the worst case for
+them,** and the space that's released afterward is free.
 
 A producer's total at each of those two prices is rounded up to a whole unit. So choose a small unit
 of work, such as a byte scanned and not a file.
@@ -97,14 +102,17 @@ These hold for any settings and any series of calls, one at a time.
 
 **The limit and the prices**
 - Consumption is refused exactly when it would cross the limit, and a refusal charges nothing.
-- A cycle starts with the reserve and the two prices described above, and no call changes them. One
-  that starts by the trigger has the whole reserve, unless the goal is 0.
+- A cycle starts with the reserve and the two prices described above. One that starts by the trigger
+  has the whole reserve, unless the goal is 0.
+- Space that's released before a cycle's first consumption is priced as if it had been free from the
+  start, and the release leaves credit, work done and held-up requests alone. From the first unit
+  consumed, no call changes the prices.
 - At each price, a producer is charged in proportion to its own total, rounded up. Its consumption
   never changes another's debt.
 
 **Finishing in time**
 - If the last of the space is consumed during a cycle, then at least the worst case has been done or
-  is owed. That's never less than `worst_work`.
+  is owed, however its prices were set. That's never less than `worst_work`.
 - A request can be refused before then, with room left. Any producer that took that room would be
   charged at least the rest of the worst case. The share of the worst case that's neither done nor
   owed is at most that room's share of the cycle's reserve.

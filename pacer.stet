@@ -108,7 +108,7 @@ pub port type Pacer {
     @background_done() == (old self).background_done() and @late_work() == (old self).late_work()
   }
 
-  claim every pub method except [consume, start_cycle, end_cycle] {
+  claim every pub method except [consume, release, start_cycle, end_cycle] {
     identical(@cycle?.schedule, (old @cycle)?.schedule)
   }
 
@@ -156,7 +156,7 @@ pub port type Pacer {
     every producer: Producer { @owed_by(producer) <= running.schedule.charged_to(producer) }
   }
 
-  // The schedule ends no later than the room does. One that began with no room has a single unit.
+  // The schedule ends no later than the room does. One that's made for no room has a single unit.
   claim if @cycle is some(running) {
     running.schedule.work() == @worst_case()
       and running.schedule.left() <= max(@room(), 1 - running.schedule.consumed())
@@ -274,17 +274,25 @@ pub fn Pacer.consume(edit self, producer: Producer, amount: Space) -> Work fails
   @books.owed_by(producer)
 }
 
-// Reports space that was freed other than by a cycle's end. Prices in a running cycle stay as they
-// are, or a cleaner that frees as it goes would begin each cycle closer to the limit than the last.
+// Reports space that was freed other than by a cycle's end. A cycle that has consumed nothing yet
+// is priced again, for the new room. After that its prices stay as they are, or a cleaner that
+// frees as it goes would begin each cycle closer to the limit than the last.
 pub fn Pacer.release(edit self, freed: Space) fails BadReport {
   claim fails == (freed > old @used)
   claim @used == if succeeds { old @used - freed } else { old @used }
-  claim identical(self, Pacer { ..old self, used: @used, refused: @refused })
+  claim identical(self, Pacer { ..old self, used: @used, refused: @refused, cycle: @cycle })
   claim if fails { identical(self, old self) }
+  claim if (old self).consumed_in_cycle() > 0 { identical(@cycle, old @cycle) }
+  claim if @cycle is some(now) and old @cycle is some(before) {
+    identical(now, Cycle { ..before, schedule: now.schedule })
+  }
 
   if freed > @used { fail :freed_more_than_used }
   if @refused <= @room() + freed { @refused = 0 }
   @used -= freed
+  if edit @cycle is some(running) and running.consumed == 0 {
+    running.schedule = schedule_for(@forecast, @limit, @used)
+  }
 }
 
 // Whether it's time to start a cycle.
@@ -315,12 +323,17 @@ pub fn Pacer.start_cycle(edit self) fails BadReport {
   }
 
   if @is_running() { fail :cycle_running }
-  reserve = @limit - @forecast.goal
-  worst = @forecast.work_to_cover()
-  schedule = Schedule(@room(), @forecast.runway, reserve, @forecast.expected, worst)
-  @cycle = Cycle { schedule, held_up: @refused }
+  @cycle = Cycle { schedule: schedule_for(@forecast, @limit, @used), held_up: @refused }
   @has_new_mess = false
   @refused = 0
+}
+
+// The prices for a cycle that starts with this much space in use.
+fn schedule_for(forecast: Forecast, limit: Space, used: Space) -> Schedule {
+  require used <= limit and forecast.goal <= limit
+
+  reserve = limit - forecast.goal
+  Schedule(limit - used, forecast.runway, reserve, forecast.expected, forecast.work_to_cover())
 }
 
 // Reports work done in the background. It pays producers' debts first, and the rest is credit.

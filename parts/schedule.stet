@@ -1,4 +1,4 @@
-// Spreads a cycle's work over the room that it began with, and so puts a price on space.
+// Spreads a cycle's work over the room that it has, and so puts a price on space.
 //
 // The room has two stretches. The runway comes first, and pays for the work that's expected. The
 // reserve is only reached if that wasn't enough, and pays for the rest of the worst case.
@@ -76,7 +76,7 @@ pub fn Schedule.new(
   claim result.spreads(room, planned_runway, reserve, expected, worst)
   claim every producer: Producer { result.charged_to(producer) == 0 }
 
-  // With no room at all, the first space that's released and consumed again pays for everything.
+  // The work needs some space to be priced on, even if there's no room to consume it.
   space = max(room, 1)
 
   // A late start borrows from the reserve, or a sliver of runway would bear all the expected work.

@@ -64,6 +64,7 @@ fn Model.follow(edit self, step: Step) -> Answer {
     :release(freed) => {
       if freed > @used { return :rejected(:freed_more_than_used) }
       @free(freed)
+      if edit @cycle is some(cycle) and cycle.takers.is_empty() { cycle.room += freed }
     }
     :start => {
       if @cycle is not none { return :rejected(:cycle_running) }
