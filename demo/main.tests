@@ -67,3 +67,32 @@ test "a writer runs a second cycle if the garbage is newer than the one that was
   store.append(1, [50])
   expect store.log == List.filled_by(51, key => key) and cycles_ended() == 2
 }
+
+type Key = Int where 0 <= it <= 9
+type Limit = Int where 0 <= it <= 16
+type Step = write(List<Key>) | background(Limit)
+
+test "a write is lost only if it wouldn't fit even in a compacted log" (
+  limit: Limit,
+  worst_work: Limit,
+  steps: List<Step>,
+) {
+  var store = store_with([], limit, worst_work), written = Set<Int>()
+  for turn, step in steps {
+    match step {
+      :write(drawn) => {
+        keys = drawn.map(key => Int(key))
+        if written.size + keys.size <= limit {
+          store.append(turn % 2, keys)
+          expect store.log.last_items(keys.size) == keys
+          written.extend(keys)
+        } else {
+          expect store.append(turn % 2, keys) fails OverLimit { .. }
+        }
+      }
+      :background(budget) => store.run_background(budget)
+    }
+
+    expect Set.of(store.log) == written and store.pacing.used == store.log.size
+  }
+}
