@@ -47,17 +47,44 @@ A producer that owes work should do it, or wait until `owed_by` is 0, before it 
 report that makes no sense, such as work outside a cycle, fails with `BadReport` and changes
 nothing, so collect every worker's report before you end a cycle.
 
-A request that's larger than the room is refused even if the cycle has work left, and its producer
-isn't asked to help. It can wait for the cycle, or do work anyway and report it to `assist`. **With
-no background cleaner it has to do the work,** or the cycle may never end. To make refusals rare,
-keep requests small beside the reserve: one for 1% of the cycle's reserve is only refused once 99%
-of the worst case is done or owed.
-
 To share a pacer between tasks or cores, declare `locked port Pacing = Pacer`, and call
 `Pacing.consume(…)` and the rest inside `with Pacing = Pacer(settings) { … }`. A port has no
 fields, so read `room()` there in place of `used` and `limit`.
 
 Calls take constant time (amortized). Memory grows with the producers seen in the current cycle.
+
+## When a request is refused
+A request that's larger than the room is refused even if the cycle has work left. A refusal charges
+nothing and asks for nothing, so **with no background cleaner, the producer has to do the cleanup
+itself,** or no room will ever be made. Have it finish the cycle, starting one if none is running,
+and then ask again. It should give up only if the request is larger than the limit, or is refused
+again after a whole cycle that began after the first refusal. This is the demo's loop:
+
+```stet
+fn Store.get_space(edit self, writer: Producer, amount: Space) -> Work {
+  var has_run_whole_cycle = false
+  loop {
+    return @pacing.consume(writer, amount) catch OverLimit(refusal) {
+      if amount > @pacing.limit or has_run_whole_cycle { fail refusal }
+
+      // A cycle that was running already doesn't count, since it misses the newest garbage.
+      if not @pacing.is_running() {
+        @start_compaction()
+        has_run_whole_cycle = true
+      }
+
+      @help(writer, budget: Int.max_value())  // This does the rest of the cycle, and ends it.
+      continue
+    }
+  }
+}
+```
+
+There, `start_compaction` calls `start_cycle`, and `help` reports its work to `assist` and then calls
+`end_cycle`.
+
+To make refusals rare, keep requests small beside the reserve: one for 1% of the cycle's reserve is
+only refused once 99% of the worst case is done or owed.
 
 ## How it paces
 The top tenth of the limit is a reserve (`reserve_percent` changes that), and the *goal* is to end
@@ -160,6 +187,7 @@ No arithmetic in the package overflows. While memory lasts, it has no panics but
 - Which `BadReport` a bad report gets, the numbers in an `OverLimit`, and their messages.
 - Sharing a pacer between cores.
 - That calls stay quick with 300,000 producers. No test measures memory.
-- The demo.
+- The demo, and its loop for a refused writer: with or without background work, a write is given up
+  only if it wouldn't fit in a compacted log.
 
 tests/model.tests also compares every answer with a slow, plain model, on small numbers.

@@ -1,7 +1,7 @@
 // A log compactor that uses the package. Two writers append keys to a log, and a compaction reads
 // through the old entries and keeps one for each key. A unit of space is an entry, and a unit of
 // work is reading one. Partway through, the background compactor slows down for a while.
-import pacer { OverLimit, Pacer, Producer, Settings, Work }
+import pacer { OverLimit, Pacer, Producer, Settings, Space, Work }
 import random
 
 const capacity = 10_000
@@ -9,26 +9,52 @@ const capacity = 10_000
 type Compaction { end: Size, position: Size = 0, kept: Set<Int> = Set(), helped: Int = 0 }
 type Store { pacing: Pacer, log: List<Int> = [], compaction: Compaction? = none }
 
+// Fails with OverLimit only if the keys wouldn't fit even in a compacted log.
 fn Store.append(edit self, writer: Producer, keys: [Int]) {
-  owed = @pacing.consume(writer, keys.size)
+  owed = @get_space(writer, keys.size)
   @log.extend(keys)
-  if owed > 0 and edit @compaction is some(compaction) {
-    done = compaction.advance(@log, owed)
-    @pacing.assist(writer, done)
-    compaction.helped += done
-    @end_if_done()
+  if owed > 0 { @help(writer, owed) }
+}
+
+// Returns the work that the writer owes for the space. A refusal asks for no work, and there may be
+// no background to wait for, so a refused writer does the cleanup itself and asks again.
+fn Store.get_space(edit self, writer: Producer, amount: Space) -> Work {
+  var has_run_whole_cycle = false
+  loop {
+    return @pacing.consume(writer, amount) catch OverLimit(refusal) {
+      if amount > @pacing.limit or has_run_whole_cycle { fail refusal }
+
+      // A cycle that was running already doesn't count, since it misses the newest garbage.
+      if not @pacing.is_running() {
+        @start_compaction()
+        has_run_whole_cycle = true
+      }
+
+      @help(writer, budget: Int.max_value())  // This does the rest of the cycle, and ends it.
+      continue
+    }
   }
 }
 
+fn Store.help(edit self, writer: Producer, budget: Work) {
+  edit compaction = @compaction else panic("a writer only helps while a cycle is running")
+  done = compaction.advance(@log, budget)
+  @pacing.assist(writer, done)
+  compaction.helped += done
+  @end_if_done()
+}
+
 fn Store.run_background(edit self, budget: Work) {
-  if @pacing.should_start() {
-    @pacing.start_cycle()
-    @compaction = Compaction { end: @log.size }
-  }
+  if @pacing.should_start() { @start_compaction() }
 
   edit compaction = @compaction else return
   @pacing.background_work(compaction.advance(@log, budget))
   @end_if_done()
+}
+
+fn Store.start_compaction(edit self) {
+  @pacing.start_cycle()
+  @compaction = Compaction { end: @log.size }
 }
 
 // Returns the work done, which is less than the budget if the compaction reaches its end.
@@ -64,7 +90,7 @@ fn main() {
       store.run_background(speed)
       for (writer, batch) in [(1, 1), (2, 3)] {
         store.append(writer, List.filled_by(batch, _ => rng.below(2000))) catch OverLimit(refusal) {
-          Console.print("Writer {writer} was refused: {refusal}")
+          Console.print("Writer {writer} gave up, and its write was refused: {refusal}")
         }
       }
     }
