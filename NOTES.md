@@ -1,22 +1,7 @@
 # Notes
 
 ## Open questions
-- **How can a cycle be sure to finish in time, when its work is only known afterward?** It can't
-  without a bound, so the user gives one, `worst_work`. A cycle that takes more may meet the limit.
-- **Has space run out when a request is refused with room left?** We say no, so a large request can
-  be refused while most of the cycle is still to do, and its producer isn't asked to help. Charging
-  for a refusal would hurry the cycle, but the spec charges for what's consumed. Rule 5 says what's
-  promised instead. With no background cleaner, such a producer is refused for good unless it
-  cleans unasked. So is every producer in a cycle that starts full, or that outlasts its worst case.
-- **May rounding charge more than the worst case?** We say yes. Each producer's total is rounded up,
-  so 10,000 producers that take a unit each are charged at least 10,000. The alternative is one
-  running total, which could put every unit on the same producer.
-- **Should the trigger leave room for the largest request?** We say no. A refusal moves it earlier,
-  but easy cycles move it back, so requests larger than the reserve can be refused now and then.
-- **Is a charge that credit covers still a charge?** We say yes. It counts as charged and as paid,
-  and the producer isn't asked to help. So "behind" means that charges have outrun the work done.
-- **Does background work pay debts that already stand?** We say yes, since otherwise a producer
-  would be asked to help while credit remained.
+None.
 
 ## Rules that must always hold
 1. No work goes missing: work charged equals work paid, forgiven at a cycle's end or still owed, in
@@ -30,15 +15,22 @@
    - The share of the worst case that's neither done nor owed is at most that room's share of the
      cycle's reserve.
 6. The trigger moves earlier when background cleanup needed more room, and later when it needed less.
-   A cycle that held up a request needed more.
-7. A cycle in which the background fell behind never moves the trigger later, however little room it
-   seemed to need.
+   A cycle that held up a request, or in which the background fell behind, needed more.
+7. A cycle in which the background fell behind never moves the trigger later.
 8. Space that's released before a cycle's first consumption is priced as if it had been free from the
    start.
 9. However prices were set, the worst case is done or owed by the time the last unit of space is
    consumed.
 
 ## Other rules
+- The user gives the bound on a cycle's work, `worst_work`. A cycle that takes more may meet the limit.
+- Space hasn't run out until its last unit is consumed, and a refusal is free. So a large request can
+  be refused while most of the cycle is still to do, and its producer isn't asked to help.
+- Rounding is per producer, and may charge more than the worst case. 10,000 producers that take a
+  unit each, at any price above 0, are charged at least 10,000.
+- A charge that credit covers is still a charge. It counts as charged and as paid, and the producer
+  isn't asked to help.
+- Background work pays standing debts before any of it becomes credit.
 - Credit lapses at a cycle's end, so every cycle begins with none.
 - Spare work pays debtors in the order they fell into debt. One that pays for itself keeps its place
   until its turn comes, at the front of the line. If its debt grows there, it goes to the back. Work
@@ -57,6 +49,8 @@
 - A cycle holds up each request, no larger than the limit, that's refused while it runs or that's
   still short of room when it starts. Whatever else the cycle showed, the trigger then moves earlier
   by at least the largest of them, or to 0.
+- The trigger keeps no lasting room for the largest request. Easy cycles move it back, so requests
+  larger than the reserve can be refused now and then.
 - In judging whether the background fell behind, work reported to `assist` counts on neither side,
   and a charge that credit covers never stood as a debt. The quarter that the trigger then moves by
   is rounded up, and isn't added to any other move.
