@@ -182,7 +182,8 @@ No arithmetic in the package overflows. While memory lasts, it has no panics but
 
 ## What's only tested
 - Over many cycles, the trigger settles where a steady load needs no help, and follows a load that
-  changes. Producers that wait out their debts are seldom stalled, even if cycles start late.
+  changes. In one such load, whose cycles all start a tenth of the limit late, a producer that waits
+  out its debts is stalled for under 2% of the time.
 - How much background work a producer that waits has to wait for, in all.
 - Which `BadReport` a bad report gets, the numbers in an `OverLimit`, and their messages.
 - Sharing a pacer between cores.
