@@ -7,7 +7,8 @@ None.
 1. No work goes missing: work charged equals work paid, forgiven at a cycle's end or still owed, in
    whole units.
 2. No producer is asked to help while background credit remains.
-3. Consumption that would cross the hard limit is always refused, and nothing else is.
+3. Consumption that would cross the hard limit is always refused, and nothing else is. A request
+   that waits hasn't consumed yet, and is only turned away if it would cross the limit.
 4. A producer is charged in proportion to what it consumes, and never for what another consumes.
 5. If producers do the work that they're asked for, a cycle is done by the time space runs out,
    which is when its last unit is consumed. If a request is refused with room left:
@@ -21,6 +22,11 @@ None.
    start.
 9. However prices were set, the worst case is done or owed by the time the last unit of space is
    consumed.
+10. Waiting requests are granted in the order they joined, and the one at the front is never left
+    waiting when it fits.
+11. Each request that waits ends in exactly one way: granted, turned away or withdrawn. Once a cycle
+    is completed, the request that was at the front when it started is no longer waiting.
+12. A grant keeps every rule that consuming keeps.
 
 ## Other rules
 - The user gives the bound on a cycle's work, `worst_work`. A cycle that takes more may meet the limit.
@@ -36,9 +42,9 @@ None.
   until its turn comes, at the front of the line. If its debt grows there, it goes to the back. Work
   that a producer does beyond its own debt is spare work too.
 - Debt never causes a refusal. Only the limit does.
-- Prices are fixed by a cycle's first consumption, which a refused request or a request for nothing
-  isn't. Once a cycle has consumed all the room that it had then, its worst case has been charged,
-  and released space is free.
+- Prices are fixed by a cycle's first consumption. A grant is one, and a refused request, a waiting
+  request or a request for nothing isn't. Once a cycle has consumed all the room that it had then,
+  its worst case has been charged, and released space is free.
 - A cycle that starts with no room asks nothing of producers until space is released and consumed.
 - The first trigger is half the goal, and no trigger is later than 95% of it. After a cycle in which
   producers consumed space and did all the work, the trigger is 0.
@@ -47,8 +53,11 @@ None.
   trigger to the goal rises and falls in the same way.
 - A cycle that consumed nothing, or was completed with no work, counts as needing the least room.
 - A cycle holds up each request, no larger than the limit, that's refused while it runs or that's
-  still short of room when it starts. Whatever else the cycle showed, the trigger then moves earlier
-  by at least the largest of them, or to 0.
+  still short of room when it starts. It also holds up each that's left waiting at the front of the
+  line while it runs, even one that's later withdrawn. Whatever else the cycle showed, the trigger
+  then moves earlier by at least the largest of them, or to 0.
+- A request isn't held up if it reaches the front and is granted in the same call, or if it only
+  reaches the front as the cycle ends.
 - The trigger keeps no lasting room for the largest request. Easy cycles move it back, so requests
   larger than the reserve can be refused now and then.
 - In judging whether the background fell behind, work reported to `assist` counts on neither side,
@@ -58,5 +67,12 @@ None.
   even space that was released and consumed again.
 - An abandoned cycle can only raise the expected work and move the trigger earlier.
 - Over the trigger, another cycle is due only if something was consumed since the last one began, or
-  that one was abandoned. A cycle may be started when it isn't due.
-- A refused request no larger than the limit makes one cycle due, unless room for it is freed first.
+  that one was abandoned. A grant at a cycle's end counts. A cycle may be started when it isn't due.
+- A refused request no larger than the limit makes one cycle due, unless room for it is freed first,
+  even room that a grant takes in the same call.
+- While anyone waits and no cycle is running, one is due. A request that was withdrawn or turned away
+  makes none due.
+- A completed cycle turns away a request at the front that doesn't fit, if it was waiting when the
+  cycle started and no waiting request has been granted since. A producer that withdraws and asks
+  again has made a new request, at the back of the line.
+- A producer may ask again before its last answer is collected, so it can have several answers.
