@@ -12,12 +12,18 @@ import ./parts/forecast { Forecast, Observation }
 import ./parts/ledger { Ledger }
 import ./parts/schedule { Schedule }
 import ./parts/units
+import ./parts/waiting { WaitingLine }
 
 pub type Space = units.Space
 pub type Work = units.Work
 pub type Producer = units.Producer
 pub type Totals = ledger.Totals
 pub type Outcome = forecast.Outcome
+pub type Answer = waiting.Answer
+pub type Verdict = waiting.Verdict
+
+// Either the producer has its space and owes this much work in all, or its request is in the line.
+pub type Reply = owes(Work) | waiting
 
 // At 0 there would be no reserve, and at 100 nothing else.
 pub type ReservePercent = Int where 1 <= it <= 99
@@ -45,7 +51,12 @@ OverLimit is Shown {
 }
 
 // A report that the pacer can't accept. It changes nothing.
-pub type BadReport = no_cycle | cycle_running | freed_more_than_used | too_much_work
+pub type BadReport =
+  | no_cycle
+  | cycle_running
+  | freed_more_than_used
+  | too_much_work
+  | already_waiting
 
 BadReport is Shown {
   fn text(self) -> Text {
@@ -54,6 +65,7 @@ BadReport is Shown {
       :cycle_running => "a cleanup cycle is running already"
       :freed_more_than_used => "more space was freed than was in use"
       :too_much_work => "the work of one cycle doesn't fit in an Int"
+      :already_waiting => "the producer is waiting for space already"
     }
   }
 }
@@ -83,6 +95,7 @@ pub port type Pacer {
   has_new_mess: Bool,
   // The largest refused request that's still short of room, and hasn't had a cycle started for it.
   refused: Space = 0,
+  line: WaitingLine = WaitingLine(),
 }
   claim @used <= @limit and @forecast.goal <= @limit
   claim every pub method {
@@ -193,9 +206,9 @@ pub fn Pacer.new(settings: Settings) -> Pacer fails OverLimit {
   }
 }
 
-// Asks for space, and returns all the work that the producer now owes. Call it before taking the
-// space, since it may be refused. The producer should then do that work and report it to `assist`,
-// or else wait until `owed_by` is 0.
+// Consumes space, ahead of any request that waits, and returns all the work that the producer now
+// owes. Call it before taking the space, since it may be refused. The producer should then do that
+// work and report it to `assist`, or else wait until `owed_by` is 0.
 pub fn Pacer.consume(edit self, producer: Producer, amount: Space) -> Work fails OverLimit {
   spec charge = (old self).cost(producer, amount)
 
@@ -274,10 +287,51 @@ pub fn Pacer.consume(edit self, producer: Producer, amount: Space) -> Work fails
   @books.owed_by(producer)
 }
 
+// Like `consume`, but a request that doesn't fit, or that would pass another, waits in line. One
+// for nothing or for more than the limit never waits. The answer comes from `collect_answers`.
+pub fn Pacer.ask(edit self, producer: Producer, amount: Space) -> Reply
+    fails OverLimit | BadReport {
+  if @is_waiting(producer) { fail BadReport.already_waiting }
+  if amount == 0 or amount > @limit or (amount <= @room() and @waiting_count() == 0) {
+    return :owes(@consume(producer, amount))
+  }
+
+  @line.join(producer, amount)
+  :waiting
+}
+
+// Takes a producer's request out of the line, and returns whether it had one there. If it hadn't,
+// the request may have been granted already, and then its space is in use.
+pub fn Pacer.withdraw(edit self, producer: Producer) -> Bool {
+  if not @is_waiting(producer) { return false }
+  @line.remove(producer)
+  @serve_line()
+  true
+}
+
+// Returns the answers that haven't been collected yet, oldest first. They're for all producers.
+// A grant in a cycle is charged for, so its producer should look at `owed_by`.
+pub fn Pacer.collect_answers(edit self) -> List<Answer> { @line.collect_answers() }
+
+// Grants the request at the front, for as long as it fits.
+fn Pacer.serve_line(edit self) {
+  while @line.first() is some(request) and request.amount <= @room() {
+    _ = @consume(request.producer, request.amount) catch OverLimit(_) { never }
+    @line.answer_first(:granted)
+  }
+}
+
 // Reports space that was freed other than by a cycle's end. A cycle that has consumed nothing yet
 // is priced again, for the new room. After that its prices stay as they are, or a cleaner that
-// frees as it goes would begin each cycle closer to the limit than the last.
+// frees as it goes would begin each cycle closer to the limit than the last. Waiting
+// requests are then granted.
 pub fn Pacer.release(edit self, freed: Space) fails BadReport {
+  @free(freed)
+  @serve_line()
+}
+
+// All that a release does before any grant.
+fn Pacer.free(edit self, freed: Space) fails BadReport {
   claim fails == (freed > old @used)
   claim @used == if succeeds { old @used - freed } else { old @used }
   claim identical(self, Pacer { ..old self, used: @used, refused: @refused, cycle: @cycle })
@@ -300,10 +354,12 @@ pub fn Pacer.should_start(self) -> Bool {
   claim if @is_running() {
     not result
   } else {
-    result == (@refused > @room() or (@has_new_mess and @used >= @trigger()))
+    result
+      == (@waiting_count() > 0 or @refused > @room() or (@has_new_mess and @used >= @trigger()))
   }
 
-  not @is_running() and (@refused > 0 or (@has_new_mess and @used >= @trigger()))
+  is_short_of_room = @waiting_count() > 0 or @refused > 0
+  not @is_running() and (is_short_of_room or (@has_new_mess and @used >= @trigger()))
 }
 
 // Reports that a cycle has begun, whether or not it was due. From here on, space costs work.
@@ -369,7 +425,8 @@ pub fn Pacer.assist(edit self, producer: Producer, work: Work) -> ignorable Work
   @books.owed_by(producer)
 }
 
-// Reports that the cycle has ended, and the space that this freed. All debts are forgiven.
+// Reports that the cycle has ended, and the space that this freed. All debts are forgiven. Waiting
+// requests are answered once the cycle is over, so those grants are free.
 pub fn Pacer.end_cycle(edit self, outcome: Outcome, freed: Space) fails BadReport {
   claim succeeds == ((old self).is_running() and freed <= old @used)
   claim if fails { identical(self, old self) }
@@ -443,11 +500,12 @@ pub fn Pacer.end_cycle(edit self, outcome: Outcome, freed: Space) fails BadRepor
     held_up: running.held_up,
   }
 
-  @release(freed)
+  @free(freed)
   @forecast.learn(seen)
   if outcome == :abandoned { @has_new_mess = true }
   @books.close_cycle()
   @cycle = none
+  @serve_line()
 }
 
 // The most that can be consumed now.
@@ -464,6 +522,11 @@ pub fn Pacer.trigger(self) -> Space {
 pub fn Pacer.expected_work(self) -> Work { @forecast.expected }
 
 pub fn Pacer.is_running(self) -> Bool { @cycle is not none }
+
+pub fn Pacer.is_waiting(self, producer: Producer) -> Bool { @line.has(producer) }
+
+// How many producers are waiting in line.
+pub fn Pacer.waiting_count(self) -> Size { @line.count() }
 
 pub fn Pacer.owed_by(self, producer: Producer) -> Work { @books.owed_by(producer) }
 

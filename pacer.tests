@@ -374,5 +374,6 @@ test "failures say what was wrong" {
     "a cleanup cycle is running already",
     "more space was freed than was in use",
     "the work of one cycle doesn't fit in an Int",
+    "the producer is waiting for space already",
   ]
 }

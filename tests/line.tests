@@ -1,0 +1,118 @@
+// Checks the line in which requests wait for space, as a user sees it.
+
+import pacer { Answer, Outcome, OverLimit, Pacer, Producer, Settings, Space }
+
+const ann = 1
+const bob = 2
+const cy = 3
+
+// Its goal is 900, and its trigger 450.
+fn with_used(used: Space) -> Pacer {
+  Pacer(Settings { limit: 1000, worst_work: 1000, expected_work: 200, used })
+}
+
+// Each of these asks in turn, and has to wait.
+fn line_up(edit pacing: Pacer, requests: [(Producer, Space)]) {
+  for (producer, amount) in requests { expect pacing.ask(producer, amount) == :waiting }
+}
+
+fn granted(producer: Producer, amount: Space) -> Answer {
+  Answer { producer, amount, verdict: :granted }
+}
+
+test "requests wait their turn even if they fit, and plain consuming doesn't" {
+  var pacing = with_used(900)
+  line_up(edit pacing, [(ann, 300), (bob, 50)])
+  expect pacing.consume(cy, 20) == 0
+  pacing.start_cycle()
+  pacing.background_work(200)
+  pacing.end_cycle(:completed, freed: 400)
+  expect pacing.collect_answers() == [granted(ann, 300), granted(bob, 50)]
+  expect pacing.collect_answers().is_empty()
+  expect pacing.used == 870 and pacing.totals().charged == 0
+}
+
+test "a release sets the prices before its grants are charged" {
+  var pacing = with_used(1000)
+  pacing.start_cycle()
+  pacing.background_work(100)
+  line_up(edit pacing, [(ann, 1), (bob, 599)])
+  pacing.release(600)
+  expect pacing.collect_answers() == [granted(ann, 1), granted(bob, 599)]
+  expect pacing.owed_by(ann) == 0 and pacing.owed_by(bob) == 901
+  expect pacing.totals().charged == 1001
+}
+
+test "a cycle is due while anyone waits, and a withdrawal lets the next request through" {
+  var pacing = with_used(400)
+  expect not pacing.should_start()
+  line_up(edit pacing, [(ann, 700)])
+  expect pacing.should_start() and pacing.is_waiting(ann)
+  expect pacing.withdraw(ann)
+  expect not pacing.should_start() and not pacing.is_waiting(ann)
+
+  line_up(edit pacing, [(ann, 700), (bob, 40)])
+  expect pacing.waiting_count() == 2
+  expect pacing.withdraw(ann)
+  expect not pacing.withdraw(bob)
+  expect pacing.collect_answers() == [granted(bob, 40)]
+  expect pacing.used == 440 and not pacing.should_start()
+}
+
+test "asking is just consuming for nothing, for too much, or for what fits while nobody waits" {
+  var pacing = with_used(800)
+  pacing.start_cycle()
+  expect pacing.ask(ann, 50) == :owes(100)
+  line_up(edit pacing, [(bob, 200)])
+  expect pacing.ask(bob, each(10, 0, 1001)) fails :already_waiting
+  expect pacing.ask(cy, 0) == :owes(0)
+  expect pacing.ask(cy, 1001) fails OverLimit { wanted: 1001, room: 150 }
+  line_up(edit pacing, [(cy, 25)])
+  expect pacing.withdraw(bob)
+  expect pacing.collect_answers() == [granted(cy, 25)] and pacing.owed_by(cy) == 50
+
+  pacing.assist(ann, 100)
+  pacing.assist(cy, 50)
+  pacing.background_work(50)
+  pacing.end_cycle(:completed, freed: 600)
+  expect pacing.used == 275
+}
+
+test "a waiting producer may still consume and assist" {
+  var pacing = with_used(800)
+  pacing.start_cycle()
+  line_up(edit pacing, [(ann, 300)])
+  expect pacing.consume(ann, 50) == 100 and pacing.assist(ann, 100) == 0
+  expect pacing.is_waiting(ann) and pacing.used == 850
+}
+
+test "a grant at a cycle's end is free, and counts toward the next cycle" {
+  var pacing = with_used(1000)
+  line_up(edit pacing, [(ann, 1000)])
+  pacing.start_cycle()
+  pacing.end_cycle(each(Outcome.all), freed: 1000)
+  expect pacing.used == 1000 and pacing.totals().charged == 0 and pacing.should_start()
+  expect pacing.collect_answers() == [granted(ann, 1000)]
+}
+
+test "a report that's rejected grants nothing" {
+  var pacing = with_used(900)
+  line_up(edit pacing, [(ann, 300)])
+  expect pacing.release(901) fails :freed_more_than_used
+  expect pacing.end_cycle(:completed, freed: 500) fails :no_cycle
+  expect pacing.is_waiting(ann) and pacing.used == 900
+}
+
+// This would run out of time if a call had to look through the line.
+test "very many producers can wait, and withdraw from anywhere in the line" {
+  count = 300_000
+  var pacing = Pacer(Settings { limit: count, worst_work: count, used: count })
+  for who in 1..=count { expect pacing.ask(who, 1) == :waiting }
+  for half in reverse 1..=count / 2 { expect pacing.withdraw(2 * half) }
+  for who in 1..count by 2 {
+    pacing.release(1)
+    expect pacing.collect_answers() == [granted(who, 1)]
+  }
+
+  expect pacing.waiting_count() == 0
+}
