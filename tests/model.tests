@@ -1,7 +1,7 @@
 // Compares the pacer with a slow, plain version of the rules in README.md and NOTES.md. The model
 // shares no code with the package, and must stay that way.
 
-import pacer { BadReport, Outcome, OverLimit, Pacer, ReservePercent, Settings, Totals }
+import pacer { Answer, BadReport, Outcome, OverLimit, Pacer, ReservePercent, Settings, Totals }
 import random
 
 type Who = Int where 0 <= it <= 2
@@ -13,8 +13,20 @@ type Step =
   | background(u8)
   | assist(Who, u8)
   | end(Outcome, u8)
+  | ask(Who, u8)
+  | withdraw(Who)
+  | collect
 
-type Answer = done | owes(Int) | refused(OverLimit) | rejected(BadReport)
+type Response =
+  | done
+  | owes(Int)
+  | refused(OverLimit)
+  | rejected(BadReport)
+  | waiting
+  | had_request(Bool)
+  | collected(List<Answer>)
+
+type Request { who: Who, amount: Int }
 
 type Cycle {
   room: Int,
@@ -39,6 +51,8 @@ type Model {
   has_mess: Bool,
   has_completed: Bool = false,
   refusals: List<Int> = [],
+  waiting: List<Request> = [],
+  answers: List<Answer> = [],
   cycle: Cycle? = none,
   charged: Int = 0,
   paid: Int = 0,
@@ -58,7 +72,22 @@ fn Model.new(settings: Settings) -> Model {
   }
 }
 
-fn Model.follow(edit self, step: Step) -> Answer {
+// The line moves after every step, whatever that was.
+fn Model.follow(edit self, step: Step) -> Response {
+  response = @respond(step)
+  while @waiting.first() is some(front) {
+    if @used + front.amount > @limit { break }
+    _ = @consume(front.who, front.amount)
+    @answers.push(Answer { producer: front.who, amount: front.amount, verdict: :granted })
+    _ = @waiting.remove(0)
+  }
+
+  response
+}
+
+fn Model.is_waiting(self, who: Who) -> Bool { @waiting.any(request => request.who == who) }
+
+fn Model.respond(edit self, step: Step) -> Response {
   match step {
     :consume(who, amount) => return @consume(who, amount)
     :release(freed) => {
@@ -99,12 +128,25 @@ fn Model.follow(edit self, step: Step) -> Answer {
       if outcome == :abandoned { @has_mess = true }
       @cycle = none
     }
+    :ask(who, amount) => {
+      if @is_waiting(who) { return :rejected(:already_waiting) }
+      if amount == 0 or amount > @limit { return @consume(who, amount) }
+      if @used + amount <= @limit and @waiting.is_empty() { return @consume(who, amount) }
+      @waiting.push(Request { who, amount })
+      return :waiting
+    }
+    :withdraw(who) => {
+      had_request = @is_waiting(who)
+      @waiting.retain(request => request.who != who)
+      return :had_request(had_request)
+    }
+    :collect => return :collected(replace(edit @answers, []))
   }
 
   :done
 }
 
-fn Model.consume(edit self, who: Who, amount: Int) -> Answer {
+fn Model.consume(edit self, who: Who, amount: Int) -> Response {
   if @used + amount > @limit {
     if amount <= @limit {
       @refusals.push(amount)
@@ -202,7 +244,7 @@ fn moved(estimate: Int, seen: Int, outcome: Outcome) -> Int {
   max(seen, if outcome == :completed { (3 * estimate + seen) / 4 } else { estimate })
 }
 
-fn call(edit pacing: Pacer, step: Step) -> Answer {
+fn call(edit pacing: Pacer, step: Step) -> Response {
   {
     match step {
       :consume(who, amount) => return :owes(pacing.consume(who, amount))
@@ -211,6 +253,12 @@ fn call(edit pacing: Pacer, step: Step) -> Answer {
       :background(work) => pacing.background_work(work)
       :assist(who, work) => return :owes(pacing.assist(who, work))
       :end(outcome, freed) => pacing.end_cycle(outcome, freed)
+      :ask(who, amount) => return match pacing.ask(who, amount) {
+        :owes(work) => :owes(work)
+        :waiting => :waiting
+      }
+      :withdraw(who) => return :had_request(pacing.withdraw(who))
+      :collect => return :collected(pacing.collect_answers())
     }
   } catch failure {
     return match failure {
@@ -224,7 +272,8 @@ fn call(edit pacing: Pacer, step: Step) -> Answer {
 
 fn expect_alike(pacing: Pacer, model: Model) {
   cycle = model.cycle else Cycle { room: 0 }
-  is_called_for = not model.refusals.is_empty() or (model.has_mess and model.used >= model.trigger)
+  is_short_of_room = not model.refusals.is_empty() or not model.waiting.is_empty()
+  is_called_for = is_short_of_room or (model.has_mess and model.used >= model.trigger)
   expect pacing.used == model.used and pacing.room() == model.limit - model.used
   expect pacing.is_running() == (model.cycle is not none)
   expect pacing.should_start() == (model.cycle is none and is_called_for)
@@ -232,6 +281,8 @@ fn expect_alike(pacing: Pacer, model: Model) {
   expect pacing.work_done() == cycle.background + cycle.assisted
   expect pacing.credit() == cycle.credit
   for who, debt in cycle.debts { expect pacing.owed_by(who) == debt }
+  for who in 0..3 { expect pacing.is_waiting(who) == model.is_waiting(who) }
+  expect pacing.waiting_count() == model.waiting.size
   expect pacing.totals() == Totals {
     charged: model.charged,
     paid: model.paid,
@@ -260,13 +311,28 @@ fn compare(setup: Setup, steps: [Step]) {
 }
 
 test "the pacer agrees with a plain model" (setup: Setup, steps: List<Step>) {
-  compare(setup, steps)
+  compare(setup, steps + [:collect])
 }
 
 // Generated lists are short, and seldom get through several cycles with debts and refusals in them.
 test "the pacer agrees with a plain model over long runs" (setup: Setup, seed: u32) {
   var rng = random.new(seed)
   compare(setup, List.filled_by(400, _ => any_step(edit rng)))
+}
+
+test "the pacer agrees with a plain model over long runs with a line" (setup: Setup, seed: u32) {
+  var rng = random.new(seed)
+  compare(setup, List.filled_by(400, _ => any_step_with_line(edit rng)))
+}
+
+fn any_step_with_line(edit rng: random.Rng) -> Step {
+  who = rng.below(3)
+  match rng.below(12) {
+    0..=3 => :ask(who, u8(rng.below([3, 30, 256][rng.below(3)])))
+    4 => :withdraw(who)
+    5 => :collect
+    else => any_step(edit rng)
+  }
 }
 
 fn any_step(edit rng: random.Rng) -> Step {
