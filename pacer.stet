@@ -79,7 +79,8 @@ type Cycle {
   // Releases let this outgrow the room that the schedule prices. It stops at the largest Int, which
   // loses nothing, since the forecast treats all amounts from the goal up alike.
   consumed: Space = 0,
-  // The largest refused request that had to wait for this cycle, even if there's room for it now.
+  // The largest request that had to wait for this cycle, even if there's room for it now. It was
+  // either refused, or left at the front of the line.
   held_up: Space,
 }
   claim @late_work <= @background_work <= @work
@@ -297,6 +298,7 @@ pub fn Pacer.ask(edit self, producer: Producer, amount: Space) -> Reply
   }
 
   @line.join(producer, amount)
+  @hold_up_front()
   :waiting
 }
 
@@ -319,6 +321,14 @@ fn Pacer.serve_line(edit self) {
     _ = @consume(request.producer, request.amount) catch OverLimit(_) { never }
     @line.answer_first(:granted)
   }
+
+  @hold_up_front()
+}
+
+// Call this whenever a running cycle may have a new request at the front of the line.
+fn Pacer.hold_up_front(edit self) {
+  request = @line.first() else return
+  if edit @cycle is some(running) { running.held_up = max(running.held_up, request.amount) }
 }
 
 // Reports space that was freed other than by a cycle's end. A cycle that has consumed nothing yet
@@ -382,6 +392,7 @@ pub fn Pacer.start_cycle(edit self) fails BadReport {
   @cycle = Cycle { schedule: schedule_for(@forecast, @limit, @used), held_up: @refused }
   @has_new_mess = false
   @refused = 0
+  @hold_up_front()
 }
 
 // The prices for a cycle that starts with this much space in use.

@@ -12,7 +12,7 @@ pub data Observation {
   // The part of the background's work that paid debts.
   late_work: Work = 0,
   consumed: Space,
-  // The largest refused request that had to wait for the cycle.
+  // The largest request that had to wait for the cycle.
   held_up: Space = 0,
 }
 

@@ -29,7 +29,7 @@ test "requests wait their turn even if they fit, and plain consuming doesn't" {
   pacing.end_cycle(:completed, freed: 400)
   expect pacing.collect_answers() == [granted(ann, 300), granted(bob, 50)]
   expect pacing.collect_answers().is_empty()
-  expect pacing.used == 870 and pacing.totals().charged == 0
+  expect pacing.used == 870 and pacing.totals().charged == 0 and pacing.trigger() == 150
 }
 
 test "a release sets the prices before its grants are charged" {
@@ -75,7 +75,7 @@ test "asking is just consuming for nothing, for too much, or for what fits while
   pacing.assist(cy, 50)
   pacing.background_work(50)
   pacing.end_cycle(:completed, freed: 600)
-  expect pacing.used == 275
+  expect pacing.used == 275 and pacing.trigger() == 250
 }
 
 test "a waiting producer may still consume and assist" {
@@ -101,6 +101,20 @@ test "a report that's rejected grants nothing" {
   expect pacing.release(901) fails :freed_more_than_used
   expect pacing.end_cycle(:completed, freed: 500) fails :no_cycle
   expect pacing.is_waiting(ann) and pacing.used == 900
+}
+
+test "a cycle holds up a request that's left at the front, but not one that passes through" {
+  var pacing = with_used(950)
+  pacing.start_cycle()
+  pacing.background_work(2000)
+  line_up(edit pacing, [(ann, 60), (bob, 200), (cy, 100)])
+  (freed, largest) = each((0, 60), (100, 200), (300, 100), (400, 60))
+  pacing.release(freed)
+  if freed > 0 { _ = pacing.withdraw(bob) }
+
+  // Whoever reaches the front only now wasn't held up.
+  pacing.end_cycle(each(Outcome.all), freed: 10)
+  expect pacing.trigger() == 450 - largest
 }
 
 // This would run out of time if a call had to look through the line.

@@ -82,6 +82,10 @@ fn Model.follow(edit self, step: Step) -> Response {
     _ = @waiting.remove(0)
   }
 
+  if edit @cycle is some(cycle) and @waiting.first() is some(front) {
+    cycle.held_up.push(front.amount)
+  }
+
   response
 }
 
