@@ -319,7 +319,7 @@ pub fn Pacer.collect_answers(edit self) -> List<Answer> { @line.collect_answers(
 fn Pacer.serve_line(edit self) {
   while @line.first() is some(request) and request.amount <= @room() {
     _ = @consume(request.producer, request.amount) catch OverLimit(_) { never }
-    @line.answer_first(:granted)
+    @line.grant_first()
   }
 
   @hold_up_front()
@@ -392,6 +392,7 @@ pub fn Pacer.start_cycle(edit self) fails BadReport {
   @cycle = Cycle { schedule: schedule_for(@forecast, @limit, @used), held_up: @refused }
   @has_new_mess = false
   @refused = 0
+  @line.give_notice()
   @hold_up_front()
 }
 
@@ -516,6 +517,7 @@ pub fn Pacer.end_cycle(edit self, outcome: Outcome, freed: Space) fails BadRepor
   if outcome == :abandoned { @has_new_mess = true }
   @books.close_cycle()
   @cycle = none
+  if outcome == :completed { @line.turn_away(@room()) }
   @serve_line()
 }
 

@@ -16,6 +16,8 @@ pub type WaitingLine {
   places: Map<Producer, Place> = Map(),
   front: Producer? = none,
   back: Producer? = none,
+  // The requests from the front as far as this producer's are on notice, so may be turned away.
+  last_on_notice: Producer? = none,
   // The ones that haven't been collected, oldest first.
   pub readonly answers: List<Answer> = [],
 }
@@ -46,10 +48,29 @@ pub fn WaitingLine.remove(edit self, producer: Producer) {
   Place { ahead, behind, .. } = @places[producer]
   if ahead is some(other) { @places[other].behind = behind } else { @front = behind }
   if behind is some(other) { @places[other].ahead = ahead } else { @back = ahead }
+  if @last_on_notice == producer { @last_on_notice = ahead }
   @places.swap_remove(producer)
 }
 
-pub fn WaitingLine.answer_first(edit self, verdict: Verdict) {
+// Puts every request that's waiting now on notice, until the next grant.
+pub fn WaitingLine.give_notice(edit self) { @last_on_notice = @back }
+
+// A grant uses room that those behind it might have had, so they get another cycle.
+pub fn WaitingLine.grant_first(edit self) {
+  require @count() > 0
+
+  @answer_first(:granted)
+  @last_on_notice = none
+}
+
+// Turns away the request at the front, for as long as it's on notice and doesn't fit.
+pub fn WaitingLine.turn_away(edit self, room: Space) {
+  while @last_on_notice is not none and @first() is some(request) and request.amount > room {
+    @answer_first(:turned_away)
+  }
+}
+
+fn WaitingLine.answer_first(edit self, verdict: Verdict) {
   require @count() > 0
 
   Request { producer, amount } = @first() else never

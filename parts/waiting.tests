@@ -7,14 +7,15 @@ fn line_of(producers: [Producer]) -> WaitingLine {
 
 // Grants everything, and returns the producers in the order of their answers.
 fn drain(edit line: WaitingLine) -> List<Producer> {
-  while line.count() > 0 { line.answer_first(:granted) }
+  while line.count() > 0 { line.grant_first() }
   line.collect_answers().map(answer => answer.producer)
 }
 
 test "requests are answered in the order they joined, and each answer is collected once" {
   var line = line_of([3, 1, 2])
-  line.answer_first(:turned_away)
-  line.answer_first(:granted)
+  line.give_notice()
+  line.turn_away(room: 10)
+  line.grant_first()
   expect line.first() == Request { producer: 2, amount: 20 } and line.count() == 1
   expect line.collect_answers() == [
     Answer { producer: 3, amount: 30, verdict: :turned_away },
@@ -31,6 +32,18 @@ test "a request can leave from any place, and its producer rejoins at the back" 
   expect not line.has(leaver) and line.count() == 2
   line.join(leaver, 5)
   expect drain(edit line) == order
+}
+
+test "only requests that were given notice are turned away" {
+  var line = line_of([1, 2, 3])
+  line.give_notice()
+  line.join(4, 40)
+  leaver = each(1, 2, 3)
+  line.remove(leaver)
+  line.join(leaver, 50)
+  line.turn_away(room: 0)
+  expect line.collect_answers().size == 2
+  expect drain(edit line) == [4, leaver]
 }
 
 test "requests that come and go behind the front leave nothing behind" {

@@ -5,6 +5,8 @@ import pacer { Answer, Outcome, OverLimit, Pacer, Producer, Settings, Space }
 const ann = 1
 const bob = 2
 const cy = 3
+const di = 4
+const ed = 5
 
 // Its goal is 900, and its trigger 450.
 fn with_used(used: Space) -> Pacer {
@@ -18,6 +20,10 @@ fn line_up(edit pacing: Pacer, requests: [(Producer, Space)]) {
 
 fn granted(producer: Producer, amount: Space) -> Answer {
   Answer { producer, amount, verdict: :granted }
+}
+
+fn turned_away(producer: Producer, amount: Space) -> Answer {
+  Answer { producer, amount, verdict: :turned_away }
 }
 
 test "requests wait their turn even if they fit, and plain consuming doesn't" {
@@ -115,6 +121,61 @@ test "a cycle holds up a request that's left at the front, but not one that pass
   // Whoever reaches the front only now wasn't held up.
   pacing.end_cycle(each(Outcome.all), freed: 10)
   expect pacing.trigger() == 450 - largest
+}
+
+test "a completed cycle turns away what doesn't fit, until it grants something" {
+  var pacing = with_used(900)
+  line_up(edit pacing, [(ann, 500), (bob, 400), (cy, 150), (di, 300)])
+  pacing.start_cycle()
+  line_up(edit pacing, [(ed, 10)])
+  pacing.end_cycle(:completed, freed: 100)
+  expect pacing.collect_answers()
+    == [turned_away(ann, 500), turned_away(bob, 400), granted(cy, 150)]
+  expect pacing.is_waiting(di) and pacing.is_waiting(ed) and pacing.used == 950
+
+  pacing.start_cycle()
+  pacing.end_cycle(:abandoned, freed: 0)
+  expect pacing.collect_answers().is_empty()
+
+  pacing.start_cycle()
+  pacing.end_cycle(:completed, freed: 0)
+  expect pacing.collect_answers() == [turned_away(di, 300), granted(ed, 10)]
+  expect pacing.used == 960
+}
+
+test "a request is only turned away by a cycle that started after it joined" {
+  var pacing = with_used(900)
+  pacing.start_cycle()
+  line_up(edit pacing, [(ann, 300), (bob, 400)])
+  pacing.background_work(200)
+  pacing.end_cycle(:completed, freed: 0)
+  expect pacing.waiting_count() == 2 and pacing.should_start() and pacing.trigger() == 150
+
+  expect pacing.withdraw(bob)
+  pacing.start_cycle()
+  pacing.end_cycle(:completed, freed: 0)
+  expect pacing.collect_answers() == [turned_away(ann, 300)]
+  expect not pacing.should_start()
+}
+
+test "a grant earlier in the cycle spares the rest of the line, even once it's collected" {
+  var pacing = with_used(900)
+  line_up(edit pacing, [(ann, 150), (bob, 400)])
+  pacing.start_cycle()
+  pacing.release(50)
+  expect pacing.collect_answers() == [granted(ann, 150)]
+  pacing.end_cycle(:completed, freed: 0)
+  expect pacing.is_waiting(bob)
+}
+
+test "plain consuming can get a request turned away that would have fitted" {
+  var pacing = with_used(900)
+  line_up(edit pacing, [(ann, 300)])
+  pacing.start_cycle()
+  (taken, answer) = each((0, granted(ann, 300)), (1, turned_away(ann, 300)))
+  _ = pacing.consume(bob, taken)
+  pacing.end_cycle(:completed, freed: 200)
+  expect pacing.collect_answers() == [answer]
 }
 
 // This would run out of time if a call had to look through the line.

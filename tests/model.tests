@@ -26,7 +26,7 @@ type Response =
   | had_request(Bool)
   | collected(List<Answer>)
 
-type Request { who: Who, amount: Int }
+type Request { who: Who, amount: Int, has_seen_start: Bool = false }
 
 type Cycle {
   room: Int,
@@ -53,6 +53,7 @@ type Model {
   refusals: List<Int> = [],
   waiting: List<Request> = [],
   answers: List<Answer> = [],
+  has_granted_since_start: Bool = false,
   cycle: Cycle? = none,
   charged: Int = 0,
   paid: Int = 0,
@@ -75,10 +76,18 @@ fn Model.new(settings: Settings) -> Model {
 // The line moves after every step, whatever that was.
 fn Model.follow(edit self, step: Step) -> Response {
   response = @respond(step)
+  has_completed_cycle = step is :end(:completed, _) and response == :done
   while @waiting.first() is some(front) {
-    if @used + front.amount > @limit { break }
-    _ = @consume(front.who, front.amount)
-    @answers.push(Answer { producer: front.who, amount: front.amount, verdict: :granted })
+    if @used + front.amount <= @limit {
+      _ = @consume(front.who, front.amount)
+      @answers.push(Answer { producer: front.who, amount: front.amount, verdict: :granted })
+      @has_granted_since_start = true
+    } else if has_completed_cycle and front.has_seen_start and not @has_granted_since_start {
+      @answers.push(Answer { producer: front.who, amount: front.amount, verdict: :turned_away })
+    } else {
+      break
+    }
+
     _ = @waiting.remove(0)
   }
 
@@ -104,6 +113,8 @@ fn Model.respond(edit self, step: Step) -> Response {
       @cycle = Cycle { room: @limit - @used, held_up: @refusals }
       @has_mess = false
       @refusals.clear()
+      @has_granted_since_start = false
+      for edit request in @waiting { request.has_seen_start = true }
     }
     :background(work) => {
       edit cycle = @cycle else return :rejected(:no_cycle)
