@@ -1,5 +1,6 @@
 // Checks the line in which requests wait for space, as a user sees it.
 
+import cores
 import pacer { Answer, Outcome, OverLimit, Pacer, Producer, Settings, Space }
 
 const ann = 1
@@ -178,6 +179,37 @@ test "plain consuming can get a request turned away that would have fitted" {
   expect pacing.collect_answers() == [answer]
 }
 
+test "a request for half of the disk gets past seven small writers within two cycles" {
+  live = 300
+  large = 0
+  var pacing = with_used(live), garbage = 0, cycles_waited = 0, has_asked = false
+  asks_at = 7 * each(0..18)
+  for tick in 0..1000 {
+    if not pacing.is_running() and pacing.should_start() {
+      pacing.start_cycle()
+      garbage = pacing.used - live
+    }
+
+    for writer in 1..=7 {
+      if not pacing.is_waiting(writer) { _ = pacing.ask(writer, 2) }
+    }
+
+    if tick >= asks_at and pacing.room() < 500 and not has_asked {
+      line_up(edit pacing, [(large, 500)])
+      has_asked = true
+    }
+
+    if pacing.is_running() { pacing.background_work(5) }
+    if pacing.work_done() >= 200 {
+      if pacing.is_waiting(large) { cycles_waited += 1 }
+      pacing.end_cycle(:completed, garbage)
+    }
+  }
+
+  answers = pacing.collect_answers()
+  expect answers.has(granted(large, 500)) and cycles_waited <= 2
+}
+
 // This would run out of time if a call had to look through the line.
 test "very many producers can wait, and withdraw from anywhere in the line" {
   count = 300_000
@@ -190,4 +222,53 @@ test "very many producers can wait, and withdraw from anywhere in the line" {
   }
 
   expect pacing.waiting_count() == 0
+}
+
+locked port Pacing = Pacer
+
+// `taken` is the space that a worker got at once, less what it freed.
+data Tally { taken: Int = 0, waits: Int = 0, withdrawals: Int = 0, answers: List<Answer> = [] }
+
+test "on a shared pacer, each request that waits ends in exactly one way" {
+  simulate(only: [], () => {
+    with Pacing = with_used(900) {
+      tallies = cores.map([0, ann, bob, cy], who => if who == 0 { clean() } else { write(who) })
+      answers = tallies.flat_map(tally => tally.answers) + Pacing.collect_answers()
+      for who, tally in tallies {
+        still_waiting = if Pacing.is_waiting(who) { 1 } else { 0 }
+        answered = answers.count(answer => answer.producer == who)
+        expect tally.waits == answered + tally.withdrawals + still_waiting
+      }
+
+      grants = answers.filter(answer => answer.verdict == :granted).sum(answer => answer.amount)
+      expect Pacing.room() == 100 - grants - tallies.sum(tally => tally.taken)
+      expect Pacing.waiting_count() == [ann, bob, cy].count(who => Pacing.is_waiting(who))
+    }
+  })
+}
+
+// A grant may come between any two of these calls, and anyone may collect it.
+fn write(who: Producer) -> Tally {
+  var tally = Tally {}
+  for _ in 0..2 {
+    if Pacing.withdraw(who) { tally.withdrawals += 1 }
+    match Pacing.ask(who, 70 * who) {
+      :owes(_) => tally.taken += 70 * who
+      :waiting => tally.waits += 1
+    }
+
+    tally.answers.append(Pacing.collect_answers())
+  }
+
+  tally
+}
+
+fn clean() -> Tally {
+  for _ in 0..2 {
+    Pacing.start_cycle()
+    Pacing.release(60)
+    Pacing.end_cycle(:completed, freed: 40)
+  }
+
+  Tally { taken: -200 }
 }
