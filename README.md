@@ -34,7 +34,11 @@ builds it.
 ## Calls
 | Call | What it does |
 |-|-|
-| `consume(producer, amount)` | Asks for space, before you take it. Returns all the work that the producer now owes, or fails with `OverLimit`. |
+| `consume(producer, amount)` | Consumes space, before you take it. Returns all the work that the producer now owes, or fails with `OverLimit`. It never waits. |
+| `ask(producer, amount)` | Consumes space and returns `:owes(work)`, or else joins the line and returns `:waiting`. |
+| `collect_answers()` | Returns the answers to requests that waited, oldest first, and each only once. Each has a `producer`, an `amount` and a `verdict`, which is `:granted` or `:turned_away`. |
+| `withdraw(producer)` | Takes a request out of the line, and returns whether there was one. |
+| `is_waiting(producer)`, `waiting_count()` | Read the line. |
 | `should_start()`, `start_cycle()` | Says whether a cycle is due, and reports that one has begun. |
 | `background_work(work)` | Reports background work. It pays debts first, and the rest is credit. |
 | `assist(producer, work)` | Reports a producer's work, and returns what it still owes. |
@@ -51,40 +55,57 @@ To share a pacer between tasks or cores, declare `locked port Pacing = Pacer`, a
 `Pacing.consume(…)` and the rest inside `with Pacing = Pacer(settings) { … }`. A port has no
 fields, so read `room()` there in place of `used` and `limit`.
 
-Calls take constant time (amortized). Memory grows with the producers seen in the current cycle.
+Calls take constant time (amortized). Memory grows with the producers seen in the current cycle,
+and with the most requests that have waited at once and the answers that you haven't collected.
 
-## When a request is refused
-A request that's larger than the room is refused even if the cycle has work left. A refusal charges
-nothing and asks for nothing, so **with no background cleaner, the producer has to do the cleanup
-itself,** or no room will ever be made. Have it finish the cycle, starting one if none is running,
-and then ask again. It should give up only if the request is larger than the limit, or is refused
-again after a whole cycle that began after the first refusal. This is the demo's loop:
+## Waiting in line
+`consume` refuses a request that's larger than the room, even if the cycle has work left, and smaller
+ones may then take whatever is freed. Use `ask` to wait for a turn.
+
+- **Asking** is just consuming if the amount is 0, is over the limit, or fits while nobody waits.
+  Any other request joins the back of the line, even if it would fit. Waiting takes no space and
+  charges nothing. A producer can still consume and assist while it waits, but asking again fails
+  with `:already_waiting`.
+- **Granting.** Whenever the request at the front fits, it's granted within the same call, and the
+  line goes on to the next. A grant is that producer consuming that amount, so the space is in use
+  at once, and the producer should look at `owed_by`. A release sets the prices before any grant.
+  Grants at a cycle's end come after the cycle is over, so they're free.
+- **Turning away.** When a cycle is completed, a request at the front that doesn't fit is turned away
+  if it was waiting when that cycle started, and no waiting request has been granted since. The line
+  then goes on to the next. An abandoned cycle turns nobody away.
+- **Withdrawing** leaves no answer. If `withdraw` returns false, the grant may have come first. Look
+  for its answer, and `release` the space if you no longer want it.
+
+`consume` doesn't queue, so that a compactor can use it for its own copies. So **plain consuming can
+take the room, and get a request turned away that would have fitted.**
+
+While anyone waits and no cycle is running, one is due. But waiting asks for no work, so **with no
+background cleaner, the producer has to do the cleanup itself,** or no room will ever be made. This
+is the demo's loop:
 
 ```stet
 fn Store.get_space(edit self, writer: Producer, amount: Space) -> Work {
-  var has_run_whole_cycle = false
-  loop {
-    return @pacing.consume(writer, amount) catch OverLimit(refusal) {
-      if amount > @pacing.limit or has_run_whole_cycle { fail refusal }
+  if @pacing.ask(writer, amount) is :owes(work) { return work }
+  while @pacing.is_waiting(writer) {
+    if not @pacing.is_running() { @start_compaction() }
+    @help(writer, budget: Int.max_value())  // This does the rest of the cycle, and ends it.
+  }
 
-      // A cycle that was running already doesn't count, since it misses the newest garbage.
-      if not @pacing.is_running() {
-        @start_compaction()
-        has_run_whole_cycle = true
-      }
-
-      @help(writer, budget: Int.max_value())  // This does the rest of the cycle, and ends it.
-      continue
-    }
+  [answer] = @pacing.collect_answers() else panic("only one writer waits at a time")
+  match answer.verdict {
+    :granted => @pacing.owed_by(writer)
+    :turned_away => fail OverLimit { wanted: amount, room: @pacing.room() }
   }
 }
 ```
 
 There, `start_compaction` calls `start_cycle`, and `help` reports its work to `assist` and then calls
-`end_cycle`.
+`end_cycle`. The loop is for one thread. `collect_answers` returns every producer's answers, so if
+several can wait at once, as on a shared pacer, whoever collects them has to pass each to its
+producer.
 
-To make refusals rare, keep requests small beside the reserve: one for 1% of the cycle's reserve is
-only refused once 99% of the worst case is done or owed.
+To make refusals and waits rare, keep requests small beside the reserve: one for 1% of the cycle's
+reserve is only short of room once 99% of the worst case is done or owed.
 
 ## How it paces
 The top tenth of the limit is a reserve (`reserve_percent` changes that), and the *goal* is to end
@@ -108,7 +129,8 @@ of work, such as a byte scanned and not a file.
 
 After each cycle, the pacer updates the expected work, and sets the trigger so that the background
 could do that work alone with a quarter to spare. It believes bad news at once, and good news slowly.
-If a refused request had to wait for the cycle, the trigger moves earlier by at least its size.
+If a refused request had to wait for the cycle, or one was left at the front of the line while it ran,
+the trigger moves earlier by at least its size. Requests further back don't count.
 
 The background *fell behind* in a cycle if more than half of the work reported to `background_work`
 paid debts that already stood. After such a cycle, completed or abandoned, the trigger moves earlier

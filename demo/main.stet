@@ -16,23 +16,19 @@ fn Store.append(edit self, writer: Producer, keys: [Int]) {
   if owed > 0 { @help(writer, owed) }
 }
 
-// Returns the work that the writer owes for the space. A refusal asks for no work, and there may be
-// no background to wait for, so a refused writer does the cleanup itself and asks again.
+// Returns the work that the writer owes for the space. Waiting asks for no work, and there may be
+// no background to wait for, so a waiting writer does the cleanup itself.
 fn Store.get_space(edit self, writer: Producer, amount: Space) -> Work {
-  var has_run_whole_cycle = false
-  loop {
-    return @pacing.consume(writer, amount) catch OverLimit(refusal) {
-      if amount > @pacing.limit or has_run_whole_cycle { fail refusal }
+  if @pacing.ask(writer, amount) is :owes(work) { return work }
+  while @pacing.is_waiting(writer) {
+    if not @pacing.is_running() { @start_compaction() }
+    @help(writer, budget: Int.max_value())  // This does the rest of the cycle, and ends it.
+  }
 
-      // A cycle that was running already doesn't count, since it misses the newest garbage.
-      if not @pacing.is_running() {
-        @start_compaction()
-        has_run_whole_cycle = true
-      }
-
-      @help(writer, budget: Int.max_value())  // This does the rest of the cycle, and ends it.
-      continue
-    }
+  [answer] = @pacing.collect_answers() else panic("only one writer waits at a time")
+  match answer.verdict {
+    :granted => @pacing.owed_by(writer)
+    :turned_away => fail OverLimit { wanted: amount, room: @pacing.room() }
   }
 }
 

@@ -18,7 +18,7 @@ fn store_with(take log: List<Int>, limit: Size, worst_work: Work) -> Store {
 // Each prints one row.
 fn cycles_ended() -> Int { Console.out.count(byte => byte == '\n') }
 
-test "a writer that's refused by a full log compacts it, and gets through" {
+test "a writer that waits for a full log compacts it, and gets through" {
   var store = store_with(List.filled(capacity, 0), capacity, worst_work: capacity)
   starts_full = each(false, true)
   if starts_full { store.run_background(0) }
@@ -27,12 +27,13 @@ test "a writer that's refused by a full log compacts it, and gets through" {
   expect store.log == [0, 1, 2, 3] and cycles_ended() == 1
 }
 
-test "a writer gives up after one cycle of its own that makes no room" {
+test "a writer is turned away after one cycle of its own that makes no room" {
   var store = store_with(List.filled_by(capacity, key => key), capacity, worst_work: capacity)
   was_running = each(false, true)
   if was_running { store.run_background(0) }
   expect store.append(1, [-1, -2, -3]) fails OverLimit { wanted: 3, room: 0 }
   expect store.log.size == capacity and not store.pacing.is_running()
+  expect not store.pacing.should_start()
   expect cycles_ended() == if was_running { 2 } else { 1 }
 }
 
@@ -94,5 +95,6 @@ test "a write is lost only if it wouldn't fit even in a compacted log" (
     }
 
     expect Set.of(store.log) == written and store.pacing.used == store.log.size
+    expect store.pacing.waiting_count() == 0 and store.pacing.collect_answers().is_empty()
   }
 }
