@@ -53,7 +53,14 @@ test "requests that come and go behind the front leave nothing behind" {
     line.remove(producer)
   }
 
-  expect line == line_of([1])
+  expect line.stored() == line_of([1]).stored()
   line.remove(1)
-  expect line == WaitingLine()
+  expect line.stored() == WaitingLine().stored()
+}
+
+// Every field that exists at run time.
+fn WaitingLine.stored(
+  self,
+) -> (Map<Producer, Place>, Producer?, Producer?, Producer?, List<Answer>) {
+  (@places, @front, @back, @last_on_notice, @answers)
 }
