@@ -12,7 +12,7 @@ import ./parts/forecast { Forecast, Observation }
 import ./parts/ledger { Ledger }
 import ./parts/schedule { Schedule }
 import ./parts/units
-import ./parts/waiting { WaitingLine }
+import ./parts/waiting { Request, WaitingLine }
 
 pub type Space = units.Space
 pub type Work = units.Work
@@ -104,8 +104,20 @@ pub port type Pacer {
   }
 
   // What each call must leave alone. These cover a method that's added later, too.
-  claim every pub method except [consume, release, end_cycle] { @used == old @used }
-  claim every pub method except [consume] { @totals().charged == (old self).totals().charged }
+  claim every pub method except [consume, ask, release, end_cycle] {
+    @used == old @used + @granted_since(old self)
+  }
+
+  claim every pub method except [consume, ask] {
+    @totals().charged == (old self).totals().charged
+      or (@is_running() and @granted_since(old self) > 0)
+  }
+
+  claim every pub method except [release, withdraw, end_cycle] { @granted_since(old self) == 0 }
+  claim every pub method except [ask, withdraw, collect_answers, release, start_cycle, end_cycle] {
+    identical(@line, old @line)
+  }
+
   claim every pub method except [end_cycle] {
     @totals().forgiven == (old self).totals().forgiven and identical(@forecast, old @forecast)
   }
@@ -122,28 +134,49 @@ pub port type Pacer {
     @background_done() == (old self).background_done() and @late_work() == (old self).late_work()
   }
 
-  claim every pub method except [consume, release, start_cycle, end_cycle] {
-    identical(@cycle?.schedule, (old @cycle)?.schedule)
+  claim every pub method except [consume, ask, release, start_cycle, end_cycle] {
+    identical(@cycle?.schedule, (old @cycle)?.schedule) or @granted_since(old self) > 0
+  }
+
+  claim every pub method {
+    if (old self).consumed_in_cycle() > 0 { @has_prices_of(old self) }
   }
 
   claim every producer: Producer { @credit() == 0 or @owed_by(producer) == 0 }
   claim @is_running() or (@credit() == 0 and @totals().owed == 0)
   claim @credit() <= @work_done()
 
-  // Nobody can stay at the front of the line by running up more debt, so each turn ends.
-  claim every pub method { @books.has_not_stretched_a_turn(old @books) }
+  // Nobody can stay at the front of the line by running up more debt, so each turn ends. One
+  // call can make several grants, and so send everyone to the back. `grant` claims this of each.
+  claim every pub method {
+    @books.has_not_stretched_a_turn(old @books) or (@is_running() and @granted_since(old self) > 0)
+  }
+
+  claim every request in @line.requests { 0 < request.amount <= @limit }
+
+  // This holds of a new pacer, and so between any two calls. It's broken partway through a release.
+  claim every pub method {
+    if (old self).is_settled() { @is_settled() }
+  }
+
+  // The request that's at the front when a cycle starts stays there on notice, or else leaves.
+  claim every pub method except [end_cycle] {
+    if old @line.on_notice > 0 and (old @line).first() is some(front) {
+      not @is_waiting(front.producer) or (@line.first() == front and @line.on_notice > 0)
+    }
+  }
 
   // A refusal is remembered until a cycle starts for it or there's room for it, and no longer.
   claim @refused == 0 or @room() < @refused <= @limit
   claim every pub method except [start_cycle] {
-    @refused >= old @refused or old @refused <= @room()
+    @refused >= old @refused or old @refused <= @room() + @granted_since(old self)
   }
-  claim every pub method except [consume] { @refused <= old @refused }
+  claim every pub method except [consume, ask] { @refused <= old @refused }
 
   // A cycle remembers the requests that it held up, until it ends.
   claim if @is_running() { @held_up() >= @refused }
-  claim every pub method except [consume, start_cycle, end_cycle] {
-    @held_up() == (old self).held_up()
+  claim every pub method except [consume, ask, start_cycle, end_cycle] {
+    if (old self).is_settled() { @has_held_up_front(old self) }
   }
 
   claim if @cycle is some(running) { @has_new_mess == (running.consumed > 0) }
@@ -151,15 +184,7 @@ pub port type Pacer {
 
   // Until a cycle has consumed something, it's priced for all the room that there is, however that
   // came to be free.
-  claim if @cycle is some(running) and running.consumed == 0 {
-    running.schedule.spreads(
-      @room(),
-      @goal() - @trigger(),
-      @limit - @goal(),
-      @expected_work(),
-      @worst_case(),
-    )
-  }
+  claim if @consumed_in_cycle() == 0 { @is_priced_for(@room()) }
 
   // Producers owe exactly as much as the work done is behind the schedule.
   claim if @cycle is some(running) {
@@ -192,6 +217,10 @@ pub fn Pacer.new(settings: Settings) -> Pacer fails OverLimit {
   }
 
   claim if succeeds { not result.is_running() and result.totals().charged == 0 }
+  claim if succeeds {
+    result.waiting_count() == 0 and result.line.answers.is_empty() and result.is_settled()
+  }
+
   claim if succeeds {
     result.should_start() == (settings.used >= max(result.trigger(), 1))
   }
@@ -292,6 +321,28 @@ pub fn Pacer.consume(edit self, producer: Producer, amount: Space) -> Work fails
 // for nothing or for more than the limit never waits. The answer comes from `collect_answers`.
 pub fn Pacer.ask(edit self, producer: Producer, amount: Space) -> Reply
     fails OverLimit | BadReport {
+  spec was_waiting = (old self).is_waiting(producer)
+  spec is_blocked = amount > (old self).room() or (old self).waiting_count() > 0
+
+  claim if was_waiting {
+    fails BadReport.already_waiting and identical(self, old self)
+  } else if 0 < amount <= @limit and is_blocked {
+    succeeds
+      and result == :waiting
+      and @line.requests == old @line.requests + [Request { producer, amount }]
+      and @has_changed_only_the_line(old self)
+      and @has_held_up_front(old self)
+  } else {
+    identical(self, (old self).after_consuming(producer, amount))
+      and if amount > @limit {
+        fails OverLimit
+      } else {
+        succeeds and result == :owes(@owed_by(producer))
+      }
+  }
+
+  claim @line.answers == old @line.answers and @line.on_notice == old @line.on_notice
+
   if @is_waiting(producer) { fail BadReport.already_waiting }
   if amount == 0 or amount > @limit or (amount <= @room() and @waiting_count() == 0) {
     return :owes(@consume(producer, amount))
@@ -305,6 +356,26 @@ pub fn Pacer.ask(edit self, producer: Producer, amount: Space) -> Reply
 // Takes a producer's request out of the line, and returns whether it had one there. If it hadn't,
 // the request may have been granted already, and then its space is in use.
 pub fn Pacer.withdraw(edit self, producer: Producer) -> Bool {
+  spec at = waiting.position(old @line.requests, producer)
+
+  claim result == (old self).is_waiting(producer) and not @is_waiting(producer)
+  claim if result {
+    @line.has_served((old @line.requests).without(at), old @line.answers)
+  } else {
+    identical(self, old self)
+  }
+
+  claim if @granted_since(old self) == 0 { @has_changed_only_the_line(old self) }
+  claim @has_charged_for_grants(old self) and @has_prices_of(old self)
+  claim @line.on_notice
+    == if @granted_since(old self) > 0 {
+      0
+    } else if 0 <= at < old @line.on_notice {
+      old @line.on_notice - 1
+    } else {
+      old @line.on_notice
+    }
+
   if not @is_waiting(producer) { return false }
   @line.remove(producer)
   @serve_line()
@@ -313,16 +384,42 @@ pub fn Pacer.withdraw(edit self, producer: Producer) -> Bool {
 
 // Returns the answers that haven't been collected yet, oldest first. They're for all producers.
 // A grant in a cycle is charged for, so its producer should look at `owed_by`.
-pub fn Pacer.collect_answers(edit self) -> List<Answer> { @line.collect_answers() }
+pub fn Pacer.collect_answers(edit self) -> List<Answer> {
+  claim result == old @line.answers and @line.answers.is_empty()
+  claim @line.requests == old @line.requests and @line.on_notice == old @line.on_notice
+  claim identical(self, Pacer { ..old self, line: @line })
+
+  @line.collect_answers()
+}
 
 // Grants the request at the front, for as long as it fits.
 fn Pacer.serve_line(edit self) {
+  claim terminates
+  claim @is_settled() and @has_held_up_front(old self)
+  claim @has_only_granted(old self) and @has_charged_for_grants(old self)
+
   while @line.first() is some(request) and request.amount <= @room() {
-    _ = @consume(request.producer, request.amount) catch OverLimit(_) { never }
-    @line.grant_first()
+    decreases @waiting_count()
+    invariant @held_up() == (old self).held_up()
+    invariant @has_only_granted(old self) and @has_charged_for_grants(old self)
+
+    @grant(request)
   }
 
   @hold_up_front()
+}
+
+fn Pacer.grant(edit self, request: Request) {
+  proved require @line.first() == request and request.amount <= @room()
+
+  // A grant is exactly that producer consuming that amount, so all of `consume`'s claims hold of
+  // it.
+  spec consumed = (old self).after_consuming(request.producer, request.amount)
+  claim identical(self, Pacer { ..consumed, line: @line })
+  claim @books.has_not_stretched_a_turn(old @books)
+
+  _ = @consume(request.producer, request.amount) catch OverLimit(_) { never }
+  @line.grant_first()
 }
 
 // Call this whenever a running cycle may have a new request at the front of the line.
@@ -336,6 +433,22 @@ fn Pacer.hold_up_front(edit self) {
 // frees as it goes would begin each cycle closer to the limit than the last. Waiting
 // requests are then granted.
 pub fn Pacer.release(edit self, freed: Space) fails BadReport {
+  claim fails == (freed > old @used)
+  claim if fails {
+    identical(self, old self)
+  } else {
+    @used == old @used - freed + @granted_since(old self)
+  }
+
+  claim @line.has_served(old @line.requests, old @line.answers)
+  claim @line.on_notice == if @granted_since(old self) > 0 { 0 } else { old @line.on_notice }
+  claim @has_charged_for_grants(old self)
+
+  // The prices are set before any grant.
+  claim if succeeds and (old self).consumed_in_cycle() == 0 {
+    @is_priced_for((old self).room() + freed)
+  }
+
   @free(freed)
   @serve_line()
 }
@@ -355,6 +468,7 @@ fn Pacer.free(edit self, freed: Space) fails BadReport {
   if @refused <= @room() + freed { @refused = 0 }
   @used -= freed
   if edit @cycle is some(running) and running.consumed == 0 {
+    proof schedule.nothing_is_charged_at_first(running.schedule)
     running.schedule = schedule_for(@forecast, @limit, @used)
   }
 }
@@ -381,7 +495,9 @@ pub fn Pacer.start_cycle(edit self) fails BadReport {
     @refused == 0 and @consumed_in_cycle() == 0 and @background_done() == 0
   }
 
-  claim if succeeds { @held_up() == old @refused }
+  claim if succeeds { @held_up() == max(old @refused, @front_amount()) }
+  claim @line.requests == old @line.requests and @line.answers == old @line.answers
+  claim if succeeds { @line.on_notice == @waiting_count() }
 
   // A cycle that starts on time has the whole reserve to fall back on.
   claim if succeeds and @used <= @trigger() and @goal() > 0 and @cycle is some(running) {
@@ -442,19 +558,42 @@ pub fn Pacer.assist(edit self, producer: Producer, work: Work) -> ignorable Work
 pub fn Pacer.end_cycle(edit self, outcome: Outcome, freed: Space) fails BadReport {
   claim succeeds == ((old self).is_running() and freed <= old @used)
   claim if fails { identical(self, old self) }
-  claim if succeeds { not @is_running() and @used == old @used - freed }
+  claim if succeeds {
+    not @is_running() and @used == old @used - freed + @granted_since(old self)
+  }
+
   claim if succeeds {
     @totals().forgiven == (old self).totals().forgiven + (old self).totals().owed
   }
 
-  // Another is due at once only for a refusal that still doesn't fit, or for mess that this one
-  // didn't deal with.
-  spec has_mess = outcome == :abandoned or (old self).consumed_in_cycle() > 0
+  // Some requests at the front may be turned away, and then some may be granted.
+  spec room = (old self).room() + freed
+  spec requests = old @line.requests
+  spec turned_away = if outcome == :completed { (old @line).due_to_be_turned_away(room) } else { 0 }
   claim if succeeds {
-    @should_start() == (old @refused > @room() or (has_mess and @used >= @trigger()))
+    @line.has_served(
+      requests[turned_away..],
+      old @line.answers + waiting.answers_to(requests[..turned_away], :turned_away),
+    )
   }
 
-  claim if succeeds { @has_new_mess == has_mess }
+  // Nobody waits at the front through a whole cycle, or is turned away with room for it.
+  claim if succeeds and outcome == :completed and old @line.on_notice > 0 {
+    not @is_waiting(requests[0].producer)
+  }
+
+  claim every answer in @line.answers[old @line.answers.size..] {
+    answer.verdict == :granted or (outcome == :completed and answer.amount > room)
+  }
+
+  // Another is due at once only for a request that waits, a refusal that still doesn't fit, or mess
+  // that this one didn't deal with.
+  spec has_mess = outcome == :abandoned or (old self).consumed_in_cycle() > 0
+  claim if succeeds { @has_new_mess == (has_mess or @granted_since(old self) > 0) }
+  claim if succeeds {
+    @should_start()
+      == (@waiting_count() > 0 or old @refused > room or (@has_new_mess and @used >= @trigger()))
+  }
 
   // The forecast learns from just what was reported.
   spec work = (old self).work_done()
@@ -588,6 +727,91 @@ spec fn Pacer.late_work(self) -> Work { @cycle?.late_work else 0 }
 
 spec fn Pacer.accepts(self, work: Work) -> Bool {
   @is_running() and @work_done() + work <= Int.max_value()
+}
+
+// The cycle's prices are those of one that starts with this much room.
+spec fn Pacer.is_priced_for(self, room: Int) -> Bool {
+  running = @cycle else return true
+  runway = @goal() - @trigger()
+  running.schedule.spreads(room, runway, @limit - @goal(), @expected_work(), @worst_case())
+}
+
+spec fn Pacer.has_prices_of(self, before: Pacer) -> Bool {
+  if @cycle is some(now) and before.cycle is some(then) {
+    now.schedule.has_prices_of(then.schedule)
+  } else {
+    true
+  }
+}
+
+// What `consume` would leave. This is code, since a spec can't edit, but only claims call it.
+fn Pacer.after_consuming(self, producer: Producer, amount: Space) -> Pacer {
+  var after = copy self
+  _ = after.consume(producer, amount) catch OverLimit(_) {}
+  after
+}
+
+spec fn Pacer.front_amount(self) -> Space { @line.first()?.amount else 0 }
+
+// The request at the front doesn't fit, and a running cycle knows that it has held it up.
+spec fn Pacer.is_settled(self) -> Bool {
+  front = @line.first() else return true
+  front.amount > @room() and (not @is_running() or @held_up() >= front.amount)
+}
+
+spec fn Pacer.has_held_up_front(self, before: Pacer) -> Bool {
+  @held_up() == if @is_running() { max(before.held_up(), @front_amount()) } else { 0 }
+}
+
+// The space that one call has granted to waiting requests.
+spec fn Pacer.granted_since(self, before: Pacer) -> Int {
+  max(@line.granted() - before.line.granted(), 0)
+}
+
+// Nothing has changed but the line, and what the cycle has held up.
+spec fn Pacer.has_changed_only_the_line(self, before: Pacer) -> Bool {
+  identical(self, Pacer { ..before, line: @line, cycle: @cycle })
+    and if @cycle is some(now) and before.cycle is some(then) {
+      identical(now, Cycle { ..then, held_up: now.held_up })
+    } else {
+      @cycle is none and before.cycle is none
+    }
+}
+
+// Requests have been granted from the front, and have taken just the space that they asked for.
+spec fn Pacer.has_only_granted(self, before: Pacer) -> Bool {
+  granted = @line.granted() - before.line.granted()
+  @line.has_served(before.line.requests, before.line.answers)
+    and granted >= before.waiting_count() - @waiting_count()
+    and @used == before.used + granted
+    and @line.on_notice == (if granted > 0 { 0 } else { before.line.on_notice })
+    and (granted > 0 or @has_changed_only_the_line(before))
+    and @limit == before.limit
+    and @refused == before.refused
+    and identical(@forecast, before.forecast)
+    and @is_running() == before.is_running()
+    and @has_prices_of(before)
+    and @work_done() == before.work_done()
+    and @background_done() == before.background_done()
+    and @late_work() == before.late_work()
+    and @totals().forgiven == before.totals().forgiven
+}
+
+// Grants count as consumption, and add only to the debts of producers that have left the line. If
+// one takes the last of the space in a cycle, the worst case is done or owed.
+spec fn Pacer.has_charged_for_grants(self, before: Pacer) -> Bool {
+  granted = @granted_since(before)
+  @has_new_mess == (before.has_new_mess or granted > 0)
+    and if @is_running() and granted > 0 {
+      @consumed_in_cycle() == min(before.consumed_in_cycle() + granted, Int.max_value())
+        and (@room() > 0 or @work_unasked() <= 0)
+        and every producer: Producer {
+          @owed_by(producer) == before.owed_by(producer)
+            or (before.is_waiting(producer) and not @is_waiting(producer))
+        }
+    } else {
+      identical(@books, before.books) and @consumed_in_cycle() == before.consumed_in_cycle()
+    }
 }
 
 // Every unit of the work has paid a debt or become credit, and nobody owes more for it.

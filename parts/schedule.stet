@@ -166,6 +166,13 @@ pub spec fn Schedule.spreads(
     and @reserve.work == worst - @runway.work
 }
 
+pub spec fn Schedule.has_prices_of(self, other: Schedule) -> Bool {
+  @runway.space == other.runway.space
+    and @runway.work == other.runway.work
+    and @reserve.space == other.reserve.space
+    and @reserve.work == other.reserve.work
+}
+
 // The space has gone on this producer's account, runway first, and the prices are as they were.
 pub spec fn Schedule.has_recorded(self, before: Schedule, producer: Producer, amount: Int) -> Bool {
   @runway.has_recorded(before.runway, producer, amount)
@@ -222,6 +229,29 @@ pub proof fn little_room_leaves_little_work(schedule: Schedule, room: Space) {
 
   keeps_pace(schedule.runway)
   keeps_pace(schedule.reserve)
+}
+
+pub proof fn nothing_is_charged_at_first(schedule: Schedule) {
+  claim if schedule.consumed() == 0 { schedule.charged() == 0 }
+
+  no_shares_of_nothing(
+    schedule.runway.takings.values(),
+    schedule.runway.space,
+    schedule.runway.work,
+  )
+  no_shares_of_nothing(
+    schedule.reserve.takings.values(),
+    schedule.reserve.space,
+    schedule.reserve.work,
+  )
+}
+
+proof fn no_shares_of_nothing(takings: [Space], space: Space, work: Work) {
+  claim if takings.sum() == 0 { total_share(takings, space, work) == 0 }
+
+  if takings.size > 0 {
+    no_shares_of_nothing(takings[..takings.size - 1], space, work)
+  }
 }
 
 proof fn keeps_pace(stretch: Stretch) {

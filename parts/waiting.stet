@@ -122,6 +122,7 @@ pub fn WaitingLine.grant_first(edit self) {
 
   claim @requests == (old @requests)[1..] and @on_notice == 0
   claim @answers == old @answers + [answer_to((old @requests)[0], :granted)]
+  claim @granted() == (old self).granted() + (old @requests)[0].amount
 
   @answer_first(:granted)
   @last_on_notice = none
@@ -133,6 +134,7 @@ pub fn WaitingLine.turn_away(edit self, room: Space) {
   spec count = (old self).due_to_be_turned_away(room)
 
   claim terminates
+  claim @granted() == (old self).granted()
   claim @requests == (old @requests)[count..] and @on_notice == old @on_notice - count
   claim @answers == old @answers + answers_to((old @requests)[..count], :turned_away)
 
@@ -140,7 +142,7 @@ pub fn WaitingLine.turn_away(edit self, room: Space) {
     spec done = (old self).count() - @count()
 
     decreases @count()
-    invariant 0 <= done <= count
+    invariant 0 <= done <= count and @granted() == (old self).granted()
     invariant @requests == (old @requests)[done..] and @on_notice == old @on_notice - done
     invariant @answers == old @answers + answers_to((old @requests)[..done], :turned_away)
 
@@ -188,4 +190,18 @@ pub spec fn answers_to(requests: [Request], verdict: Verdict) -> [Answer] {
 // How many requests are on notice, and are ahead of the first that fits.
 pub spec fn WaitingLine.due_to_be_turned_away(self, room: Int) -> Int {
   min(@on_notice, @requests.find_where(request => request.amount <= room) else @requests.size)
+}
+
+// The space in the grants that haven't been collected.
+pub spec fn WaitingLine.granted(self) -> Int {
+  @answers.sum(answer => if answer.verdict == :granted { answer.amount } else { 0 })
+}
+
+// Given these requests and answers, some at the front have been granted in order, and the rest
+// wait.
+pub spec fn WaitingLine.has_served(self, requests: [Request], answers: [Answer]) -> Bool {
+  served = requests.size - @requests.size
+  served >= 0
+    and @requests == requests[served..]
+    and @answers == answers + answers_to(requests[..served], :granted)
 }
