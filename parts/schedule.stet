@@ -239,6 +239,8 @@ pub proof fn nothing_is_charged_at_first(schedule: Schedule) {
     schedule.runway.space,
     schedule.runway.work,
   )
+
+  // The reserve is untouched too.
   no_shares_of_nothing(
     schedule.reserve.takings.values(),
     schedule.reserve.space,
