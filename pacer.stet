@@ -412,8 +412,7 @@ fn Pacer.serve_line(edit self) {
 fn Pacer.grant(edit self, request: Request) {
   proved require @line.first() == request and request.amount <= @room()
 
-  // A grant is exactly that producer consuming that amount, so all of `consume`'s claims hold of
-  // it.
+  // A grant is exactly that producer consuming that amount, so `consume`'s claims hold of it.
   spec consumed = (old self).after_consuming(request.producer, request.amount)
   claim identical(self, Pacer { ..consumed, line: @line })
   claim @books.has_not_stretched_a_turn(old @books)
@@ -430,8 +429,8 @@ fn Pacer.hold_up_front(edit self) {
 
 // Reports space that was freed other than by a cycle's end. A cycle that has consumed nothing yet
 // is priced again, for the new room. After that its prices stay as they are, or a cleaner that
-// frees as it goes would begin each cycle closer to the limit than the last. Waiting
-// requests are then granted.
+// frees as it goes would begin each cycle closer to the limit than the last. Waiting requests
+// are then granted.
 pub fn Pacer.release(edit self, freed: Space) fails BadReport {
   claim fails == (freed > old @used)
   claim if fails {
@@ -443,6 +442,9 @@ pub fn Pacer.release(edit self, freed: Space) fails BadReport {
   claim @line.has_served(old @line.requests, old @line.answers)
   claim @line.on_notice == if @granted_since(old self) > 0 { 0 } else { old @line.on_notice }
   claim @has_charged_for_grants(old self)
+  claim if @granted_since(old self) == 0 and (old self).consumed_in_cycle() > 0 {
+    identical(@cycle?.schedule, (old @cycle)?.schedule)
+  }
 
   // The prices are set before any grant.
   claim if succeeds and (old self).consumed_in_cycle() == 0 {
