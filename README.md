@@ -141,8 +141,8 @@ the one that moves it furthest wins.
 These hold for any settings and any series of calls, one at a time.
 
 **The books**
-- Work charged equals work paid, forgiven or still owed. Only consuming is charged for, and only a
-  cycle's end forgives, which forgives just what was owed.
+- Work charged equals work paid, forgiven or still owed. Only consuming is charged for, whether at
+  once or by a grant. Only a cycle's end forgives, and it forgives just what was owed.
 - No producer owes anything while there's credit.
 - Producers owe, in all, exactly as much as the cycle's work is behind its charges.
 - Spare work pays debtors in the order of their line. A new debtor joins at the back, and nobody has
@@ -154,10 +154,22 @@ These hold for any settings and any series of calls, one at a time.
 - A cycle starts with the reserve and the two prices described above. One that starts by the trigger
   has the whole reserve, unless the goal is 0.
 - Space that's released before a cycle's first consumption is priced as if it had been free from the
-  start, and the release leaves credit, work done and held-up requests alone. From the first unit
-  consumed, no call changes the prices.
+  start. Until it goes on to grant a request, the release leaves credit, work done and held-up
+  requests alone. From the first unit consumed, no call changes the prices.
 - At each price, a producer is charged in proportion to its own total, rounded up. Its consumption
   never changes another's debt.
+
+**The line for space**
+- Asking is just consuming, or a bad report, or joins the back of the line, exactly as described
+  above. Joining takes no space and charges nothing.
+- Waiting requests are granted in the order they joined, and no call leaves the one at the front
+  waiting when it fits.
+- A request leaves the line in exactly one way: it's granted or turned away, with one answer, or its
+  own producer withdraws it, with none. Each answer is collected once, oldest first.
+- Each grant changes the pacer exactly as `consume` would at that moment. A release sets the prices
+  first, and grants at a cycle's end are free.
+- Requests are turned away exactly as described above. Once a cycle is completed, the request that
+  was at the front when it started is no longer waiting.
 
 **Finishing in time**
 - If the last of the space is consumed during a cycle, then at least the worst case has been done or
@@ -171,16 +183,18 @@ These hold for any settings and any series of calls, one at a time.
 **When a cycle is due**
 - Consuming up to the trigger between cycles makes one due. So does a refused request no larger than
   the limit, until a cycle starts or there's room for it, whatever else is refused meanwhile.
-- When a cycle ends, the next is due at once only for such a refusal, or if usage is at or over the
-  trigger and the cycle was abandoned or had space consumed during it.
+- While anyone waits and no cycle is running, one is due.
+- When a cycle ends, the next is due at once only for such a refusal or a waiting request, or if usage
+  is at or over the trigger and the cycle was abandoned or had space consumed during it or granted at
+  its end.
 - A request for nothing, or for more than the limit, changes nothing.
 
 **The trigger**
 - Only `end_cycle` changes the trigger and the expected work. It does so exactly as NOTES.md says,
-  from the outcome, the work, the debts that the background paid, the consumption and the refusals.
-  No work that's reported to `assist` counts as background work.
-- If a refused request no larger than the limit had to wait for the cycle, the trigger moves earlier
-  by at least its size, or else to 0.
+  from the outcome, the work, the debts that the background paid, the consumption and the requests
+  that were held up. No work that's reported to `assist` counts as background work.
+- If a refused request no larger than the limit had to wait for the cycle, or a request was left at
+  the front of the line while it ran, the trigger moves earlier by at least its size, or else to 0.
 - If the background fell behind, the trigger moves earlier by at least a quarter of its distance from
   the goal, or else to 0. It never moves later.
 - If the background alone would have needed more room than the trigger left before the goal, the
@@ -207,10 +221,11 @@ No arithmetic in the package overflows. While memory lasts, it has no panics but
   changes. In one such load, whose cycles all start a tenth of the limit late, a producer that waits
   out its debts is stalled for under 2% of the time.
 - How much background work a producer that waits has to wait for, in all.
+- That a request for half of the limit gets past seven small writers within two cycles.
 - Which `BadReport` a bad report gets, the numbers in an `OverLimit`, and their messages.
 - Sharing a pacer between cores.
-- That calls stay quick with 300,000 producers. No test measures memory.
-- The demo, and its loop for a refused writer: with or without background work, a write is given up
+- That calls stay quick with 300,000 producers, in debt or in line. No test measures memory.
+- The demo, and its loop for a waiting writer: with or without background work, a write is given up
   only if it wouldn't fit in a compacted log.
 
 tests/model.tests also compares every answer with a slow, plain model, on small numbers.
