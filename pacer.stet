@@ -452,7 +452,7 @@ pub fn Pacer.release(edit self, freed: Space) fails BadReport {
   }
 
   @free(freed)
-  @serve_line()
+  if @waiting_count() > 0 { @serve_line() }  // Most releases can save the call.
 }
 
 // All that a release does before any grant.
