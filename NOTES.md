@@ -1,7 +1,13 @@
 # Notes
 
 ## Open questions
-None.
+The ticket on changing the limit doesn't say what a lower limit does to a cycle whose prices are
+fixed. At those prices, space could run out before the worst case was charged, against rules 5 and 9.
+1. Is it right that the prices rise? They do, so that the limit can follow the quota. The other way
+   to keep the rules is to reject such a limit until the cycle ends.
+2. Should such a cycle accept a limit that leaves it no room at all? A change charges nothing, and
+   there would be no space left to charge for. So it's a bad report, unless the worst case is done or
+   owed already. Accepting it would take an exception to rules 5 and 9.
 
 ## Rules that must always hold
 1. No work goes missing: work charged equals work paid, forgiven at a cycle's end or still owed, in
@@ -27,6 +33,10 @@ None.
 11. Each request that waits ends in exactly one way: granted, turned away or withdrawn. Once a cycle
     is completed, the request that was at the front when it started is no longer waiting.
 12. A grant keeps every rule that consuming keeps.
+13. The space in use is never over the limit in force.
+14. A change of limit leaves the expected work alone. Apart from its grants, it charges nothing, and
+    leaves debts and credit as they are.
+15. Changing the limit to what it already is changes nothing.
 
 ## Other rules
 - The user gives the bound on a cycle's work, `worst_work`. A cycle that takes more may meet the limit.
@@ -45,9 +55,18 @@ None.
 - Prices are fixed by a cycle's first consumption. A grant is one, and a refused request, a waiting
   request or a request for nothing isn't. Once a cycle has consumed all the room that it had then,
   its worst case has been charged, and released space is free.
+- Only a lower limit can unfix prices. If a consumption finds less room than they still cover, the
+  rest of the runway and of the reserve are first squeezed into that room, each with the work that it
+  has left. The reserve is what a cycle starting then would have, except that neither stretch grows.
+  From then on that's the cycle's reserve, the new prices are fixed, and rounding starts afresh. Room
+  that comes back before that consumption is as good as never lost.
+- A cycle that has consumed nothing is priced as if it had started under the limit in force.
+- Room that a higher limit adds counts as released space does: for prices, grants and refusals.
 - A cycle that starts with no room asks nothing of producers until space is released and consumed.
 - The first trigger is half the goal, and no trigger is later than 95% of it. After a cycle in which
   producers consumed space and did all the work, the trigger is 0.
+- A change of limit works the goal out again. The trigger keeps its distance from the goal, but stays
+  between 0 and 95% of it. If that alters the distance, the old one is forgotten.
 - The first completed cycle replaces the guess at the work. After that the estimate rises to a
   longer cycle at once, and falls a quarter of the way to a shorter one. The distance from the
   trigger to the goal rises and falls in the same way.
@@ -70,6 +89,11 @@ None.
   that one was abandoned. A grant at a cycle's end counts. A cycle may be started when it isn't due.
 - A refused request no larger than the limit makes one cycle due, unless room for it is freed first,
   even room that a grant takes in the same call.
+- A refusal is judged by the limit that it was made under, both for making a cycle due and for being
+  held up.
+- A lower limit isn't consumption. So if nothing was consumed since the last completed cycle began,
+  bringing the trigger below the space in use makes none due.
+- A waiting request keeps its place even if the limit falls below it, and the usual rules apply to it.
 - While anyone waits and no cycle is running, one is due. A request that was withdrawn or turned away
   makes none due.
 - A completed cycle turns away a request at the front that doesn't fit, if it was waiting when the
