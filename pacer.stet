@@ -29,7 +29,7 @@ pub type Reply = owes(Work) | waiting
 pub type ReservePercent = Int where 1 <= it <= 99
 
 pub data Settings {
-  // The hard limit on the space in use.
+  // The hard limit on the space in use, until `change_limit` sets another.
   limit: Space,
   // The most work that one cycle could take, such as scanning a full heap.
   worst_work: Work,
@@ -57,6 +57,7 @@ pub type BadReport =
   | freed_more_than_used
   | too_much_work
   | already_waiting
+  | limit_below_used
 
 BadReport is Shown {
   fn text(self) -> Text {
@@ -66,6 +67,7 @@ BadReport is Shown {
       :freed_more_than_used => "more space was freed than was in use"
       :too_much_work => "the work of one cycle doesn't fit in an Int"
       :already_waiting => "the producer is waiting for space already"
+      :limit_below_used => "the limit is less than the space in use"
     }
   }
 }
@@ -88,6 +90,7 @@ type Cycle {
 pub port type Pacer {
   pub readonly limit: Space,
   pub readonly used: Space,
+  reserve_percent: ReservePercent,
   forecast: Forecast,
   books: Ledger = Ledger(),
   cycle: Cycle? = none,
@@ -227,13 +230,18 @@ pub fn Pacer.new(settings: Settings) -> Pacer fails OverLimit {
 
   Settings { limit, worst_work, expected_work, reserve_percent, used } = settings
   if used > limit { fail OverLimit { wanted: used, room: limit } }
-  reserve = limit.mul_div(reserve_percent, 100, :ceiling) else never
   Pacer {
     limit,
     used,
-    forecast: Forecast(limit - reserve, expected_work else worst_work, worst_work),
+    reserve_percent,
+    forecast: Forecast(goal_for(limit, reserve_percent), expected_work else worst_work, worst_work),
     has_new_mess: used > 0,
   }
+}
+
+fn goal_for(limit: Space, reserve_percent: ReservePercent) -> Space {
+  reserve = limit.mul_div(reserve_percent, 100, :ceiling) else never
+  limit - reserve
 }
 
 // Consumes space, ahead of any request that waits, and returns all the work that the producer now
@@ -467,8 +475,24 @@ fn Pacer.free(edit self, freed: Space) fails BadReport {
   }
 
   if freed > @used { fail :freed_more_than_used }
-  if @refused <= @room() + freed { @refused = 0 }
   @used -= freed
+  @adjust_to_room()
+}
+
+// Changes the hard limit at once, and keeps what the pacer has learned. The goal follows the limit,
+// and the trigger follows the goal. Room that's gained counts as released space does, so waiting
+// requests may be granted.
+pub fn Pacer.change_limit(edit self, limit: Space) fails BadReport {
+  if limit < @used { fail :limit_below_used }
+  @limit = limit
+  @forecast.move_goal(goal_for(limit, @reserve_percent))
+  @adjust_to_room()
+  @serve_line()
+}
+
+// Forgets a refusal that would now fit, and prices a cycle again if it has consumed nothing.
+inline fn Pacer.adjust_to_room(edit self) {
+  if @refused <= @limit - @used { @refused = 0 }
   if edit @cycle is some(running) and running.consumed == 0 {
     proof schedule.nothing_is_charged_at_first(running.schedule)
     running.schedule = schedule_for(@forecast, @limit, @used)

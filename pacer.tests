@@ -375,5 +375,6 @@ test "failures say what was wrong" {
     "more space was freed than was in use",
     "the work of one cycle doesn't fit in an Int",
     "the producer is waiting for space already",
+    "the limit is less than the space in use",
   ]
 }

@@ -34,6 +34,12 @@ pub fn Forecast.new(goal: Space, expected: Work, worst: Work) -> Forecast {
 
 pub fn Forecast.trigger(self) -> Space { @goal - @runway }
 
+// The trigger keeps its distance from the goal, as far as its bounds allow.
+pub fn Forecast.move_goal(edit self, goal: Space) {
+  @goal = goal
+  @runway = @runway.clamp(goal.ceil_div(20), goal)
+}
+
 // The work to have charged by the limit. It's at least twice what's expected, so that the reserve
 // isn't free when the user's worst case proves too low. No cycle's work can exceed an Int.
 pub fn Forecast.work_to_cover(self) -> Work {

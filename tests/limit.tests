@@ -1,0 +1,150 @@
+// Checks changes of the limit, as a user sees them.
+
+import pacer { Answer, OverLimit, Pacer, Producer, Settings, Space }
+
+const ann = 1
+const bob = 2
+const cy = 3
+
+// The goal is 900, and the trigger 450.
+const usual = Settings { limit: 1000, worst_work: 1000, expected_work: 200 }
+
+fn with_used(used: Space) -> Pacer { Pacer(Settings { ..usual, used }) }
+
+fn granted(producer: Producer, amount: Space) -> Answer {
+  Answer { producer, amount, verdict: :granted }
+}
+
+// 600 is in use. The next 300 of space cost a half each, and the last 100 cost 8 each.
+fn with_prices_fixed() -> Pacer {
+  var pacing = with_used(500)
+  pacing.start_cycle()
+  expect pacing.consume(ann, 100) == 50
+  pacing
+}
+
+test "the trigger keeps its distance from the goal, and forgets one that its bounds altered" {
+  var pacing = with_used(0)
+  _ = pacing.consume(ann, 500)
+  pacing.start_cycle()
+  pacing.background_work(30)
+  pacing.assist(ann, pacing.consume(ann, 100))
+  pacing.background_work(130)
+  pacing.end_cycle(:completed, freed: 400)
+  for (limit, trigger) in [(2000, 1428), (1000, 528), (20_000, 17_100), (1000, 0), (2000, 900)] {
+    pacing.change_limit(limit)
+    expect pacing.limit == limit and pacing.trigger() == trigger
+    expect pacing.expected_work() == 180 and pacing.totals().charged == 50
+  }
+}
+
+test "the goal is worked out with the reserve from the settings" {
+  var pacing = Pacer(Settings { ..usual, reserve_percent: 25 })
+  expect pacing.trigger() == 375
+  pacing.change_limit(1001)
+  expect pacing.trigger() == 375
+  pacing.change_limit(2001)
+  expect pacing.trigger() == 1125
+}
+
+test "a new limit takes effect at once, unless it's below the space in use" {
+  var pacing = with_used(400)
+  expect pacing.change_limit(399) fails :limit_below_used
+  expect pacing.room() == 600
+  pacing.change_limit(800)
+  expect pacing.trigger() == 270 and pacing.should_start()
+  expect pacing.consume(ann, 401) fails OverLimit { wanted: 401, room: 400 }
+  pacing.change_limit(1000)
+  expect pacing.trigger() == 450 and not pacing.should_start()
+  pacing.change_limit(400)
+  expect pacing.room() == 0 and pacing.trigger() == 0
+}
+
+test "a higher limit grants waiting requests in order" {
+  var pacing = with_used(900)
+  for (who, amount) in [(ann, 300), (bob, 50), (cy, 200)] {
+    expect pacing.ask(who, amount) == :waiting
+  }
+
+  pacing.change_limit(1250)
+  expect pacing.collect_answers() == [granted(ann, 300), granted(bob, 50)]
+  expect pacing.is_waiting(cy) and pacing.room() == 0
+  expect pacing.trigger() == 675 and pacing.totals().charged == 0
+}
+
+test "a higher limit sets the prices before its grants are charged" {
+  var pacing = with_used(1000)
+  pacing.start_cycle()
+  pacing.background_work(100)
+  expect pacing.ask(ann, 600) == :waiting
+  pacing.change_limit(2000)
+  expect pacing.collect_answers() == [granted(ann, 600)]
+  expect pacing.totals().charged == 150 and pacing.owed_by(ann) == 50
+}
+
+test "a higher limit leaves fixed prices and debts as they are" {
+  var pacing = with_prices_fixed()
+  pacing.change_limit(2000)
+  expect pacing.owed_by(ann) == 50 and pacing.trigger() == 1350
+  expect pacing.consume(bob, 100) == 50
+}
+
+test "a cycle that has consumed nothing is priced for a lower limit" {
+  var pacing = with_used(200)
+  pacing.start_cycle()
+  pacing.change_limit(600)
+  expect pacing.trigger() == 90 and pacing.consume(ann, 170) == 100
+}
+
+// Ann waits for more than the limit, and Bob waits behind her.
+fn with_ann_over_the_limit() -> Pacer {
+  var pacing = with_used(400)
+  expect pacing.ask(ann, 700) == :waiting and pacing.ask(bob, 50) == :waiting
+  pacing.change_limit(600)
+  pacing
+}
+
+test "a waiting request that's now over the limit is held up and turned away as usual" {
+  var pacing = with_ann_over_the_limit()
+  expect pacing.waiting_count() == 2 and pacing.collect_answers().is_empty()
+  expect pacing.ask(cy, 601) fails OverLimit { wanted: 601, room: 200 }
+  pacing.start_cycle()
+  pacing.end_cycle(:completed, freed: 100)
+  expect pacing.collect_answers()
+    == [Answer { producer: ann, amount: 700, verdict: :turned_away }, granted(bob, 50)]
+  expect pacing.used == 350 and pacing.trigger() == 0
+}
+
+test "a waiting request that was over the limit is granted if the limit rises again" {
+  var pacing = with_ann_over_the_limit()
+  pacing.change_limit(1100)
+  expect pacing.collect_answers() == [granted(ann, 700)] and pacing.is_waiting(bob)
+}
+
+test "a refusal that counted still counts under a limit that's too low for it" {
+  var pacing = with_used(100)
+  expect pacing.consume(ann, 950) fails OverLimit { .. }
+  pacing.change_limit(900)
+  expect pacing.trigger() == 360 and pacing.should_start()
+  pacing.start_cycle()
+  pacing.end_cycle(:completed, freed: 0)
+  expect pacing.trigger() == 0 and not pacing.should_start()
+}
+
+test "a refusal that was over the limit doesn't count under a higher one" {
+  var pacing = with_used(100)
+  expect pacing.consume(ann, 1050) fails OverLimit { .. }
+  pacing.change_limit(1100)
+  expect pacing.trigger() == 540 and not pacing.should_start()
+  pacing.start_cycle()
+  pacing.end_cycle(:completed, freed: 0)
+  expect pacing.trigger() == 640
+}
+
+test "a lower limit gives a quiet program no reason to clean again" {
+  var pacing = with_used(400)
+  pacing.start_cycle()
+  pacing.end_cycle(:completed, freed: 0)
+  pacing.change_limit(500)
+  expect pacing.used > pacing.trigger() and not pacing.should_start()
+}
