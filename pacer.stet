@@ -306,14 +306,21 @@ pub fn Pacer.consume(edit self, producer: Producer, amount: Space) -> Work fails
     @work_unasked() * running.schedule.reserve_space() <= @worst_case() * @room()
   }
 
-  if amount > @room() {
+  room = @room()
+  if amount > room {
     if amount <= @limit {
       if edit @cycle is some(running) { running.held_up = max(running.held_up, amount) }
       @refused = max(@refused, amount)
     }
 
     proof the_room_covers_the_rest(self)
-    fail OverLimit { wanted: amount, room: @room() }
+    fail OverLimit { wanted: amount, room }
+  }
+
+  // A lower limit may have taken room that the prices counted on. They only rise now, so that room
+  // which came back in the meantime costs nobody anything.
+  if amount > 0 and edit @cycle is some(running) and running.schedule.left() > room {
+    running.schedule.squeeze(room, @forecast.runway, @limit - @forecast.goal)
   }
 
   @used += amount

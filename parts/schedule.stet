@@ -46,6 +46,11 @@ fn Stretch.consume(edit self, producer: Producer, amount: Space) -> Work {
   price(before + amount, @space, @work) - price(before, @space, @work)
 }
 
+// The share of the work that falls on the space that's left.
+fn Stretch.work_left(self) -> Work {
+  if @left() == 0 { 0 } else { @work - price(@consumed, @space, @work) }
+}
+
 // Rounds up, so that the producers' shares never add up to less than the whole.
 fn price(taken: Space, space: Space, work: Work) -> Work {
   require taken <= space and space > 0
@@ -79,14 +84,36 @@ pub fn Schedule.new(
   // The work needs some space to be priced on, even if there's no room to consume it.
   space = max(room, 1)
 
-  // A late start borrows from the reserve, or a sliver of runway would bear all the expected work.
-  least_runway = planned_runway.clamp(1, space.ceil_div(2))
-  held_back = min(reserve, space - least_runway)
+  held_back = reserve_within(space, planned_runway, reserve)
   runway_work = if held_back == 0 { worst } else { expected }
   Schedule {
     runway: Stretch { space: space - held_back, work: runway_work },
     reserve: Stretch { space: held_back, work: worst - runway_work },
   }
+}
+
+// A late start borrows from the reserve, or a sliver of runway would bear all the expected work.
+fn reserve_within(room: Space, planned_runway: Space, reserve: Space) -> Space {
+  require room > 0
+
+  least_runway = planned_runway.clamp(1, room.ceil_div(2))
+  min(reserve, room - least_runway)
+}
+
+// The space that still has a price.
+pub fn Schedule.left(self) -> Space { @runway.left() + @reserve.left() }
+
+// Spreads the work that's left over less room than it was priced for. The room is divided as it
+// would be for a new schedule, except that neither stretch grows, since that would put work off.
+pub fn Schedule.squeeze(edit self, room: Space, planned_runway: Space, reserve: Space) {
+  require 0 < room < @left()
+
+  usual = reserve_within(room, planned_runway, reserve)
+  held_back = usual.clamp(room - @runway.left(), @reserve.left())
+  work = @runway.work_left() + @reserve.work_left()
+  reserve_work = if held_back == 0 { 0 } else { @reserve.work_left() }
+  @runway = Stretch { space: room - held_back, work: work - reserve_work }
+  @reserve = Stretch { space: held_back, work: reserve_work }
 }
 
 // Returns the charge for the space. Space past the end of the reserve is free, since the worst case
@@ -138,8 +165,6 @@ pub spec fn Schedule.cost(self, producer: Producer, amount: Int) -> Int {
 
 // The part of the room that has been consumed.
 pub spec fn Schedule.consumed(self) -> Int { @runway.consumed + @reserve.consumed }
-
-pub spec fn Schedule.left(self) -> Int { @runway.left() + @reserve.left() }
 
 pub spec fn Schedule.reserve_space(self) -> Int { @reserve.space }
 

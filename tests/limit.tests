@@ -148,3 +148,47 @@ test "a lower limit gives a quiet program no reason to clean again" {
   pacing.change_limit(500)
   expect pacing.used > pacing.trigger() and not pacing.should_start()
 }
+
+test "the worst case is owed by the time that a lower limit is reached" {
+  var pacing = with_prices_fixed()
+  pacing.change_limit(each(601, 602, 700, 999))
+  expect pacing.totals().charged == 50
+  expect pacing.consume(bob, pacing.room()) == 950
+}
+
+test "after a lower limit, the expected work is still charged by the goal" {
+  var pacing = with_prices_fixed()
+  pacing.change_limit(800)
+  expect pacing.consume(bob, 60) == 75 and pacing.consume(cy, 60) == 75
+  expect pacing.used == 720 and pacing.owed_by(ann) == 50
+  expect pacing.consume(ann, 1) == 50 + 10
+
+  // Those prices are fixed in their turn.
+  pacing.change_limit(2000)
+  expect pacing.consume(ann, 79) == 50 + 800 and pacing.consume(bob, 500) == 75
+}
+
+test "a lower limit makes no space cheaper, even at the end of the runway" {
+  var pacing = with_prices_fixed()
+  (taken, cost) = each((298, 1 + 8 * 10), (300, 10 * 10), (310, 10 * 9))
+  _ = pacing.consume(ann, taken)
+  pacing.change_limit(max(pacing.used, 900) + 80)
+  expect pacing.consume(bob, 10) == cost
+}
+
+test "fixed prices stay if the lost room comes back before anything is consumed" {
+  var pacing = with_prices_fixed()
+  pacing.change_limit(601)
+  expect pacing.consume(bob, 0) == 0
+  expect pacing.consume(bob, 2) fails OverLimit { .. }
+  if each(false, true) { pacing.change_limit(1000) } else { pacing.release(399) }
+  expect pacing.consume(bob, 100) == 50
+}
+
+test "a grant under a lower limit is charged as consuming would be" {
+  var pacing = with_prices_fixed()
+  pacing.change_limit(650)
+  expect pacing.ask(bob, 120) == :waiting and pacing.ask(cy, 80) == :waiting
+  pacing.change_limit(800)
+  expect pacing.owed_by(bob) == 150 and pacing.owed_by(cy) == 800
+}
