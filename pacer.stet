@@ -58,6 +58,7 @@ pub type BadReport =
   | too_much_work
   | already_waiting
   | limit_below_used
+  | no_room_for_cycle
 
 BadReport is Shown {
   fn text(self) -> Text {
@@ -68,6 +69,7 @@ BadReport is Shown {
       :too_much_work => "the work of one cycle doesn't fit in an Int"
       :already_waiting => "the producer is waiting for space already"
       :limit_below_used => "the limit is less than the space in use"
+      :no_room_for_cycle => "the limit leaves the running cycle no room to finish in"
     }
   }
 }
@@ -489,8 +491,16 @@ fn Pacer.free(edit self, freed: Space) fails BadReport {
 // Changes the hard limit at once, and keeps what the pacer has learned. The goal follows the limit,
 // and the trigger follows the goal. Room that's gained counts as released space does, so waiting
 // requests may be granted.
+//
+// The limit can't be below the space in use. Nor can it take all the room from a cycle that has
+// begun to charge for the worst case, until that's done or owed.
 pub fn Pacer.change_limit(edit self, limit: Space) fails BadReport {
+  if limit == @limit { return }
   if limit < @used { fail :limit_below_used }
+  if limit == @used and @cycle is some(running) and running.consumed > 0 {
+    if @books.owed < @forecast.work_to_cover() - running.work { fail :no_room_for_cycle }
+  }
+
   @limit = limit
   @forecast.move_goal(goal_for(limit, @reserve_percent))
   @adjust_to_room()

@@ -192,3 +192,30 @@ test "a grant under a lower limit is charged as consuming would be" {
   pacing.change_limit(800)
   expect pacing.owed_by(bob) == 150 and pacing.owed_by(cy) == 800
 }
+
+test "a limit can't take a cycle's last room until the worst case is done or owed" {
+  var pacing = with_prices_fixed()
+  pacing.background_work(999)
+  expect pacing.change_limit(600) fails :no_room_for_cycle
+  expect pacing.room() == 400 and pacing.trigger() == 450 and pacing.credit() == 949
+  if each(false, true) { pacing.background_work(1) } else { pacing.end_cycle(:completed, freed: 0) }
+  pacing.change_limit(600)
+  expect pacing.room() == 0
+}
+
+test "a limit can take all the room that was gained after the worst case was owed" {
+  var pacing = with_prices_fixed()
+  expect pacing.consume(bob, 400) == 950
+  pacing.change_limit(2000)
+  pacing.change_limit(1000)
+  expect pacing.room() == 0 and pacing.totals().owed == 1000
+}
+
+test "a limit can take all the room from a cycle that has consumed nothing" {
+  var pacing = with_used(500)
+  pacing.start_cycle()
+  pacing.change_limit(500)
+  expect pacing.room() == 0
+  pacing.change_limit(1000)
+  expect pacing.consume(ann, 100) == 50
+}
