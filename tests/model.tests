@@ -5,6 +5,7 @@ import pacer { Answer, BadReport, Outcome, OverLimit, Pacer, ReservePercent, Set
 import random
 
 type Who = Int where 0 <= it <= 2
+type Limit = Int where 0 <= it <= 6000
 
 type Step =
   | consume(Who, u8)
@@ -16,6 +17,8 @@ type Step =
   | ask(Who, u8)
   | withdraw(Who)
   | collect
+  | change_limit(Limit)
+  | leave_room(u8)  // This changes the limit too, to that much over the space in use.
 
 type Response =
   | done
@@ -28,10 +31,14 @@ type Response =
 
 type Request { who: Who, amount: Int, has_seen_start: Bool = false }
 
+// Some units of the cycle's consumption, by their positions, and the work that they pay for.
+type Band { from: Int, size: Int, work: Int }
+
 type Cycle {
-  room: Int,
   // Who took each unit of space, in order.
   takers: List<Who> = [],
+  // The runway and the reserve, once a consumption has set the prices.
+  bands: List<Band> = [],
   held_up: List<Int> = [],
   background: Int = 0,
   paid_by_background: Int = 0,
@@ -43,6 +50,7 @@ type Cycle {
 
 type Model {
   limit: Int,
+  reserve_percent: Int,
   goal: Int,
   used: Int,
   trigger: Int,
@@ -64,6 +72,7 @@ fn Model.new(settings: Settings) -> Model {
   goal = settings.limit * (100 - settings.reserve_percent) / 100
   Model {
     limit: settings.limit,
+    reserve_percent: settings.reserve_percent,
     goal,
     used: settings.used,
     trigger: goal / 2,
@@ -106,11 +115,10 @@ fn Model.respond(edit self, step: Step) -> Response {
     :release(freed) => {
       if freed > @used { return :rejected(:freed_more_than_used) }
       @free(freed)
-      if edit @cycle is some(cycle) and cycle.takers.is_empty() { cycle.room += freed }
     }
     :start => {
       if @cycle is not none { return :rejected(:cycle_running) }
-      @cycle = Cycle { room: @limit - @used, held_up: @refusals }
+      @cycle = Cycle { held_up: @refusals }
       @has_mess = false
       @refusals.clear()
       @has_granted_since_start = false
@@ -156,8 +164,25 @@ fn Model.respond(edit self, step: Step) -> Response {
       return :had_request(had_request)
     }
     :collect => return :collected(replace(edit @answers, []))
+    :change_limit(limit) => return @change_limit(limit)
+    :leave_room(room) => return @change_limit(@used + room)
   }
 
+  :done
+}
+
+fn Model.change_limit(edit self, limit: Int) -> Response {
+  if limit < @used { return :rejected(:limit_below_used) }
+  if limit == @used and @cycle is some(cycle) and not cycle.takers.is_empty() {
+    done_or_owed = cycle.background + cycle.assisted + cycle.debts.sum()
+    if done_or_owed < max(@worst, 2 * @expected) { return :rejected(:no_room_for_cycle) }
+  }
+
+  distance = @goal - @trigger
+  @limit = limit
+  @goal = limit * (100 - @reserve_percent) / 100
+  @trigger = (@goal - distance).clamp(0, @goal * 95 / 100)
+  @free(0)
   :done
 }
 
@@ -174,9 +199,10 @@ fn Model.consume(edit self, who: Who, amount: Int) -> Response {
   @used += amount
   if amount > 0 { @has_mess = true }
   var cycle = @cycle else return :owes(0)
-  before = @bill(cycle, who)
+  if amount > 0 { @set_prices(edit cycle, room: @limit - @used + amount) }
+  before = cycle.bill(who)
   cycle.takers.grow_by(amount, who)
-  for _ in before..@bill(cycle, who) {
+  for _ in before..cycle.bill(who) {
     @charged += 1
     if cycle.credit > 0 {
       cycle.credit -= 1
@@ -192,19 +218,36 @@ fn Model.consume(edit self, who: Who, amount: Int) -> Response {
   :owes(cycle.debts[who])
 }
 
-// All that a producer has been charged in the cycle, worked out afresh.
-fn Model.bill(self, cycle: Cycle, who: Who) -> Int {
-  worst = max(@worst, 2 * @expected)
-  if cycle.room <= 1 {
-    return if cycle.takers.first() == who { worst } else { 0 }
+// Prices are set by the first consumption, and by any that finds less room than they cover.
+fn Model.set_prices(self, edit cycle: Cycle, room: Int) {
+  now = cycle.takers.size
+  var runway = max(room - (@limit - @goal), 1)
+  while runway < @goal - @trigger and 2 * runway < room { runway += 1 }
+
+  var works = [@expected, max(@worst, 2 * @expected) - @expected]
+  if cycle.bands is [first, second] {
+    if first.left(now) + second.left(now) <= room { return }
+    while runway > first.left(now) { runway -= 1 }
+    while room - runway > second.left(now) { runway += 1 }
+    for at, band in cycle.bands { works[at] = band.work * band.left(now) / max(band.size, 1) }
   }
 
-  var runway = max(cycle.room - (@limit - @goal), 1)
-  while runway < @goal - @trigger and 2 * runway < cycle.room { runway += 1 }
-  reserve = cycle.room - runway
-  on_runway = cycle.takers.first_items(runway).count(taker => taker == who)
-  in_reserve = cycle.takers.first_items(cycle.room).count(taker => taker == who) - on_runway
-  (on_runway * @expected).ceil_div(runway) + (in_reserve * (worst - @expected)).ceil_div(reserve)
+  if runway == room { works = [works.sum(), 0] }
+  cycle.bands = [
+    Band { from: now, size: runway, work: works[0] },
+    Band { from: now + runway, size: room - runway, work: works[1] },
+  ]
+}
+
+fn Band.left(self, now: Int) -> Int { (@from + @size - now).clamp(0, @size) }
+
+// All that a producer has been charged since the prices were set, worked out afresh.
+fn Cycle.bill(self, who: Who) -> Int {
+  @bands.sum(band => {
+    from = min(band.from, @takers.size)
+    taken = @takers[from..].first_items(band.size).count(taker => taker == who)
+    if taken == 0 { 0 } else { (taken * band.work).ceil_div(band.size) }
+  })
 }
 
 // Spends one unit of spare work, and returns how much debt it paid.
@@ -274,6 +317,8 @@ fn call(edit pacing: Pacer, step: Step) -> Response {
       }
       :withdraw(who) => return :had_request(pacing.withdraw(who))
       :collect => return :collected(pacing.collect_answers())
+      :change_limit(limit) => pacing.change_limit(limit)
+      :leave_room(room) => pacing.change_limit(pacing.used + room)
     }
   } catch failure {
     return match failure {
@@ -286,7 +331,7 @@ fn call(edit pacing: Pacer, step: Step) -> Response {
 }
 
 fn expect_alike(pacing: Pacer, model: Model) {
-  cycle = model.cycle else Cycle { room: 0 }
+  cycle = model.cycle else Cycle {}
   is_short_of_room = not model.refusals.is_empty() or not model.waiting.is_empty()
   is_called_for = is_short_of_room or (model.has_mess and model.used >= model.trigger)
   expect pacing.used == model.used and pacing.room() == model.limit - model.used
@@ -338,6 +383,19 @@ test "the pacer agrees with a plain model over long runs" (setup: Setup, seed: u
 test "the pacer agrees with a plain model over long runs with a line" (setup: Setup, seed: u32) {
   var rng = random.new(seed)
   compare(setup, List.filled_by(400, _ => any_step_with_line(edit rng)))
+}
+
+test "the pacer agrees with a plain model as the limit changes" (setup: Setup, seed: u32) {
+  var rng = random.new(seed)
+  compare(setup, List.filled_by(400, _ => any_step_with_limit(edit rng)))
+}
+
+fn any_step_with_limit(edit rng: random.Rng) -> Step {
+  match rng.below(12) {
+    0 => :change_limit(rng.below([300, 600, 6001][rng.below(3)]))
+    1 => :leave_room(u8(rng.below([3, 30, 256][rng.below(3)])))
+    else => any_step_with_line(edit rng)
+  }
 }
 
 fn any_step_with_line(edit rng: random.Rng) -> Step {
