@@ -1,5 +1,6 @@
 // Checks changes of the limit, as a user sees them.
 
+import cores
 import pacer { Answer, OverLimit, Pacer, Producer, Settings, Space }
 
 const ann = 1
@@ -218,4 +219,77 @@ test "a limit can take all the room from a cycle that has consumed nothing" {
   expect pacing.room() == 0
   pacing.change_limit(1000)
   expect pacing.consume(ann, 100) == 50
+}
+
+// The limit is set to leave some room, and then a producer takes some of that.
+data Turn { room: Space, who: u8, bite: Space }
+
+test "however the limit moves, the worst case is owed when space runs out, and little more" (
+  settings: Settings,
+  turns: List<Turn>,
+  last_room: u8,
+) {
+  most = Int.max_value()
+  var pacing = Pacer(Settings { ..settings, used: 0 })
+  worst = min(max(i128(pacing.expected_work()) * 2, settings.worst_work), most)
+  pacing.start_cycle()
+  for turn in turns + [Turn { room: last_room, who: 0, bite: most }] {
+    before = pacing.totals()
+    pacing.change_limit(pacing.used.saturating_add(max(turn.room, 1)))
+    expect pacing.totals() == before
+    _ = pacing.consume(turn.who % 3, min(turn.bite, pacing.room()))
+    if pacing.room() == 0 { expect pacing.totals().owed >= worst }
+  }
+
+  // Each consumption may be rounded up at two prices.
+  expect pacing.totals().owed <= worst + 2 * (turns.size + 1)
+}
+
+test "a cycle doesn't charge more for having its limit lowered very often" {
+  count = 300_000
+  var pacing = Pacer(Settings { ..usual, limit: 2 * count })
+  pacing.start_cycle()
+  for _ in 0..count {
+    pacing.change_limit(pacing.limit - 1)
+    _ = pacing.consume(ann, 1)
+  }
+
+  expect pacing.room() == 0 and pacing.owed_by(ann) == 1000
+}
+
+locked port Pacing = Pacer
+
+test "the limit of a shared pacer can change while producers ask for space" {
+  simulate(only: [], () => {
+    with Pacing = with_prices_fixed() {
+      gains = cores.map([0, ann, bob, cy], who => if who == 0 { move_limit() } else { write(who) })
+      grants = Pacing.collect_answers().sum(answer => answer.amount)
+      expect Pacing.room() == 400 + gains.sum() - grants
+      expect Pacing.waiting_count() == 0 or Pacing.room() < 100
+
+      _ = Pacing.consume(ann, Pacing.room())
+      expect Pacing.totals().owed >= 1000 and Pacing.expected_work() == 200
+    }
+  })
+}
+
+// Each of these returns the room that it added, apart from grants.
+fn move_limit() -> Int {
+  var in_force = 1000
+  for limit in [700, 1100, 900] {
+    Pacing.change_limit(limit) catch :limit_below_used | :no_room_for_cycle { continue }
+    in_force = limit
+  }
+
+  in_force - 1000
+}
+
+fn write(who: Producer) -> Int {
+  var taken = 0
+  for _ in 0..2 {
+    if Pacing.ask(who, 100) == :waiting { break }
+    taken += 100
+  }
+
+  -taken
 }
