@@ -319,15 +319,16 @@ pub fn Pacer.consume(edit self, producer: Producer, amount: Space) -> Work fails
     fail OverLimit { wanted: amount, room }
   }
 
-  // A lower limit may have taken room that the prices counted on. They only rise now, so that room
-  // which came back in the meantime costs nobody anything.
-  if amount > 0 and edit @cycle is some(running) and running.schedule.left() > room {
-    running.schedule.squeeze(room, @forecast.runway, @limit - @forecast.goal)
-  }
-
   @used += amount
   if amount > 0 { @has_new_mess = true }
   edit running = @cycle else return 0
+
+  // A lower limit may have taken room that the prices counted on. They only rise now, so that room
+  // which came back in the meantime costs nobody anything.
+  if running.schedule.left() > room and amount > 0 {
+    running.schedule.squeeze(room, @forecast.runway, @limit - @forecast.goal)
+  }
+
   running.consumed = running.consumed.saturating_add(amount)
   @books.charge(producer, running.schedule.consume(producer, amount))
   proof schedule.covers_the_worst(running.schedule)
