@@ -104,11 +104,13 @@ pub port type Pacer {
   line: WaitingLine = WaitingLine(),
 }
   claim @used <= @limit and @forecast.goal <= @limit
+  claim @goal() == @limit * (100 - @reserve_percent) / 100
   claim every pub method {
-    @limit == old @limit and @forecast.worst >= old @forecast.worst
+    @reserve_percent == old @reserve_percent and @forecast.worst >= old @forecast.worst
   }
 
   // What each call must leave alone. These cover a method that's added later, too.
+  claim every pub method except [change_limit] { @limit == old @limit }
   claim every pub method except [consume, ask, release, end_cycle] {
     @used == old @used + @granted_since(old self)
   }
@@ -118,14 +120,21 @@ pub port type Pacer {
       or (@is_running() and @granted_since(old self) > 0)
   }
 
-  claim every pub method except [release, withdraw, end_cycle] { @granted_since(old self) == 0 }
-  claim every pub method except [ask, withdraw, collect_answers, release, start_cycle, end_cycle] {
-    identical(@line, old @line)
+  claim every pub method except [release, withdraw, change_limit, end_cycle] {
+    @granted_since(old self) == 0
   }
+  claim every pub method except [
+    ask,
+    withdraw,
+    collect_answers,
+    release,
+    change_limit,
+    start_cycle,
+    end_cycle,
+  ] { identical(@line, old @line) }
 
-  claim every pub method except [end_cycle] {
-    @totals().forgiven == (old self).totals().forgiven and identical(@forecast, old @forecast)
-  }
+  claim every pub method except [change_limit, end_cycle] { identical(@forecast, old @forecast) }
+  claim every pub method except [end_cycle] { @totals().forgiven == (old self).totals().forgiven }
 
   claim every pub method except [start_cycle, end_cycle] {
     @is_running() == (old self).is_running()
@@ -139,12 +148,17 @@ pub port type Pacer {
     @background_done() == (old self).background_done() and @late_work() == (old self).late_work()
   }
 
-  claim every pub method except [consume, ask, release, start_cycle, end_cycle] {
+  claim every pub method except [consume, ask, release, change_limit, start_cycle, end_cycle] {
     identical(@cycle?.schedule, (old @cycle)?.schedule) or @granted_since(old self) > 0
   }
 
-  claim every pub method {
-    if (old self).consumed_in_cycle() > 0 { @has_prices_of(old self) }
+  // Only a change of limit can take room that prices counted on, and nothing else unfixes them.
+  claim every pub method except [change_limit] {
+    if @has_lost_room() { (old self).has_lost_room() }
+  }
+
+  claim every pub method except [change_limit] {
+    if (old self).consumed_in_cycle() > 0 { @has_kept_prices(old self) }
   }
 
   claim every producer: Producer { @credit() == 0 or @owed_by(producer) == 0 }
@@ -157,7 +171,7 @@ pub port type Pacer {
     @books.has_not_stretched_a_turn(old @books) or (@is_running() and @granted_since(old self) > 0)
   }
 
-  claim every request in @line.requests { 0 < request.amount <= @limit }
+  claim every request in @line.requests { request.amount > 0 }
 
   // This holds of a new pacer, and so between any two calls. It's broken partway through a release.
   claim every pub method {
@@ -172,7 +186,7 @@ pub port type Pacer {
   }
 
   // A refusal is remembered until a cycle starts for it or there's room for it, and no longer.
-  claim @refused == 0 or @room() < @refused <= @limit
+  claim @refused == 0 or @room() < @refused
   claim every pub method except [start_cycle] {
     @refused >= old @refused or old @refused <= @room() + @granted_since(old self)
   }
@@ -197,14 +211,15 @@ pub port type Pacer {
   }
 
   claim if @cycle is some(running) {
-    every producer: Producer { @owed_by(producer) <= running.schedule.charged_to(producer) }
+    every producer: Producer {
+      @owed_by(producer) <= running.schedule.most_charged_to(producer)
+    }
   }
 
-  // The schedule ends no later than the room does. One that's made for no room has a single unit.
-  claim if @cycle is some(running) {
-    running.schedule.work() == @worst_case()
-      and running.schedule.left() <= max(@room(), 1 - running.schedule.consumed())
-  }
+  claim if @cycle is some(running) { running.schedule.work() == @worst_case() }
+
+  // However a cycle that has consumed space ran out of it, the worst case is done or owed.
+  claim if @consumed_in_cycle() > 0 and @room() == 0 { @work_unasked() <= 0 }
 
 // Fails if more than the limit is in use already.
 pub fn Pacer.new(settings: Settings) -> Pacer fails OverLimit {
@@ -214,6 +229,7 @@ pub fn Pacer.new(settings: Settings) -> Pacer fails OverLimit {
   }
 
   claim if succeeds { result.forecast.worst == settings.worst_work }
+  claim if succeeds { result.reserve_percent == settings.reserve_percent }
   claim if succeeds {
     result.goal() == settings.limit * (100 - settings.reserve_percent) / 100
       and result.trigger() == result.goal() / 2
@@ -242,6 +258,8 @@ pub fn Pacer.new(settings: Settings) -> Pacer fails OverLimit {
 }
 
 fn goal_for(limit: Space, reserve_percent: ReservePercent) -> Space {
+  claim result == limit * (100 - reserve_percent) / 100 and result <= limit
+
   reserve = limit.mul_div(reserve_percent, 100, :ceiling) else never
   limit - reserve
 }
@@ -273,9 +291,11 @@ pub fn Pacer.consume(edit self, producer: Producer, amount: Space) -> Work fails
 
   claim @books.has_queued(old @books, producer)
 
-  claim if succeeds and @cycle is some(now) and old @cycle is some(before) {
-    now.schedule.has_recorded(before.schedule, producer, amount)
+  claim if succeeds and amount > 0 and @cycle is some(now) and old @cycle is some(before) {
+    now.schedule.has_recorded((old self).prices(before), producer, amount)
   }
+
+  claim if succeeds and amount > 0 { not @has_lost_room() }
 
   // Cleanup is called for by reaching the trigger, or by a refusal that it could lift.
   claim if succeeds and amount > 0 and @used >= @trigger() { @is_running() or @should_start() }
@@ -305,7 +325,7 @@ pub fn Pacer.consume(edit self, producer: Producer, amount: Space) -> Work fails
   // So a request for a small part of the reserve is only refused when as small a part of the worst
   // case is unasked for.
   claim if fails and @cycle is some(running) {
-    @work_unasked() * running.schedule.reserve_space() <= @worst_case() * @room()
+    @work_unasked() * @prices(running).reserve_space() <= @worst_case() * @room()
   }
 
   room = @room()
@@ -384,7 +404,7 @@ pub fn Pacer.withdraw(edit self, producer: Producer) -> Bool {
   }
 
   claim if @granted_since(old self) == 0 { @has_changed_only_the_line(old self) }
-  claim @has_charged_for_grants(old self) and @has_prices_of(old self)
+  claim @has_charged_for_grants(old self) and @has_kept_prices(old self)
   claim @line.on_notice
     == if @granted_since(old self) > 0 {
       0
@@ -469,6 +489,10 @@ pub fn Pacer.release(edit self, freed: Space) fails BadReport {
     @is_priced_for((old self).room() + freed)
   }
 
+  claim if succeeds {
+    @has_kept_prices_that_fit(old self, (old self).room() + freed)
+  }
+
   @free(freed)
   if @waiting_count() > 0 { @serve_line() }  // Most releases can save the call.
 }
@@ -485,8 +509,9 @@ fn Pacer.free(edit self, freed: Space) fails BadReport {
   }
 
   if freed > @used { fail :freed_more_than_used }
+  if @refused <= @room() + freed { @refused = 0 }
   @used -= freed
-  @adjust_to_room()
+  if edit @cycle is some(running) { running.price_again(@forecast, @limit, @used) }
 }
 
 // Changes the hard limit at once, and keeps what the pacer has learned. The goal follows the limit,
@@ -496,25 +521,72 @@ fn Pacer.free(edit self, freed: Space) fails BadReport {
 // The limit can't be below the space in use. Nor can it take all the room from a cycle that has
 // begun to charge for the worst case, until that's done or owed.
 pub fn Pacer.change_limit(edit self, limit: Space) fails BadReport {
+  spec room = limit - old @used
+  spec has_consumed = (old self).consumed_in_cycle() > 0
+
+  claim succeeds == (old self).accepts_limit(limit)
+  claim if fails or limit == old @limit { identical(self, old self) }
+  claim if succeeds {
+    @limit == limit and @refused == if old @refused > room { old @refused } else { 0 }
+  }
+
+  // Of all that was learned, only the trigger moves.
+  claim if succeeds and limit != old @limit { @forecast.has_followed_goal(old @forecast) }
+  claim @expected_work() == (old self).expected_work()
+
+  // Only grants change the line and the books.
+  claim @line.has_served(old @line.requests, old @line.answers)
+  claim @line.on_notice == if @granted_since(old self) > 0 { 0 } else { old @line.on_notice }
+  claim @has_charged_for_grants(old self)
+
+  // The prices are set before any grant. Fixed ones stay, if there's still room for them.
+  claim if succeeds and not has_consumed { @is_priced_for(room) }
+  claim if succeeds { @has_kept_prices_that_fit(old self, room) }
+  claim if has_consumed and @granted_since(old self) == 0 {
+    identical(@cycle?.schedule, (old @cycle)?.schedule)
+  }
+
   if limit == @limit { return }
   if limit < @used { fail :limit_below_used }
   if limit == @used and @cycle is some(running) and running.consumed > 0 {
     if @books.owed < @forecast.work_to_cover() - running.work { fail :no_room_for_cycle }
   }
 
-  @limit = limit
-  @forecast.move_goal(goal_for(limit, @reserve_percent))
-  @adjust_to_room()
+  @set_limit(limit)
   @serve_line()
 }
 
-// Forgets a refusal that would now fit, and prices a cycle again if it has consumed nothing.
-inline fn Pacer.adjust_to_room(edit self) {
-  if @refused <= @limit - @used { @refused = 0 }
-  if edit @cycle is some(running) and running.consumed == 0 {
-    proof schedule.nothing_is_charged_at_first(running.schedule)
-    running.schedule = schedule_for(@forecast, @limit, @used)
+// All that a change of limit does before any grant.
+fn Pacer.set_limit(edit self, limit: Space) {
+  proved require @accepts_limit(limit)
+
+  claim identical(self, Pacer {
+    ..old self,
+    limit,
+    forecast: @forecast,
+    refused: @refused,
+    cycle: @cycle,
+  })
+
+  claim if (old self).consumed_in_cycle() > 0 { identical(@cycle, old @cycle) }
+  claim if @cycle is some(now) and old @cycle is some(before) {
+    identical(now, Cycle { ..before, schedule: now.schedule })
   }
+
+  if @refused <= limit - @used { @refused = 0 }
+  @limit = limit
+  @forecast.move_goal(goal_for(limit, @reserve_percent))
+  if edit @cycle is some(running) { running.price_again(@forecast, @limit, @used) }
+}
+
+// This does nothing once a consumption has fixed the prices.
+fn Cycle.price_again(edit self, forecast: Forecast, limit: Space, used: Space) {
+  require used <= limit and forecast.goal <= limit
+
+  claim if (old @schedule).consumed() == 0 { @schedule.charged() == (old @schedule).charged() }
+
+  proof schedule.nothing_is_charged_at_first(@schedule)
+  if @consumed == 0 { @schedule = schedule_for(forecast, limit, used) }
 }
 
 // Whether it's time to start a cycle.
@@ -746,7 +818,17 @@ pub fn Pacer.totals(self) -> Totals {
 // The claims are written in terms of the definitions below, which are never compiled.
 
 spec fn Pacer.cost(self, producer: Producer, amount: Space) -> Int {
-  if @cycle is some(running) { running.schedule.cost(producer, amount) } else { 0 }
+  if @cycle is some(running) { @prices(running).cost(producer, amount) } else { 0 }
+}
+
+// What the next consumption would pay. That's the cycle's own schedule, unless it has lost room.
+spec fn Pacer.prices(self, running: Cycle) -> Schedule {
+  running.schedule.fitted_to(@room(), @goal() - @trigger(), @limit - @goal())
+}
+
+// The cycle's fixed prices cover more room than there is.
+spec fn Pacer.has_lost_room(self) -> Bool {
+  @cycle is some(running) and running.consumed > 0 and running.schedule.left() > @room()
 }
 
 spec fn Pacer.goal(self) -> Space { @forecast.goal }
@@ -773,6 +855,10 @@ spec fn Pacer.accepts(self, work: Work) -> Bool {
   @is_running() and @work_done() + work <= Int.max_value()
 }
 
+spec fn Pacer.accepts_limit(self, limit: Space) -> Bool {
+  limit > @used or (limit == @used and (@consumed_in_cycle() == 0 or @work_unasked() <= 0))
+}
+
 // The cycle's prices are those of one that starts with this much room.
 spec fn Pacer.is_priced_for(self, room: Int) -> Bool {
   running = @cycle else return true
@@ -786,6 +872,18 @@ spec fn Pacer.has_prices_of(self, before: Pacer) -> Bool {
   } else {
     true
   }
+}
+
+spec fn Pacer.has_kept_prices(self, before: Pacer) -> Bool {
+  before.has_lost_room() or (@has_prices_of(before) and not @has_lost_room())
+}
+
+// The same for a call that leaves this much room before its grants, even if some had been lost.
+spec fn Pacer.has_kept_prices_that_fit(self, before: Pacer, room: Int) -> Bool {
+  then = before.cycle else return true
+  then.consumed == 0
+    or then.schedule.left() > room
+    or (@has_prices_of(before) and not @has_lost_room())
 }
 
 // What `consume` would leave. This is code, since a spec can't edit, but only claims call it.
@@ -831,10 +929,11 @@ spec fn Pacer.has_only_granted(self, before: Pacer) -> Bool {
     and @line.on_notice == (if granted > 0 { 0 } else { before.line.on_notice })
     and (granted > 0 or @has_changed_only_the_line(before))
     and @limit == before.limit
+    and @reserve_percent == before.reserve_percent
     and @refused == before.refused
     and identical(@forecast, before.forecast)
     and @is_running() == before.is_running()
-    and @has_prices_of(before)
+    and @has_kept_prices(before)
     and @work_done() == before.work_done()
     and @background_done() == before.background_done()
     and @late_work() == before.late_work()
@@ -874,11 +973,12 @@ proof fn the_room_covers_the_rest(pacer: Pacer) {
   }
 
   claim if pacer.cycle is some(running) {
-    pacer.work_unasked() * running.schedule.reserve_space() <= pacer.worst_case() * pacer.room()
+    pacer.work_unasked() * pacer.prices(running).reserve_space()
+      <= pacer.worst_case() * pacer.room()
   }
 
   if pacer.cycle is some(running) {
-    prices = running.schedule
+    prices = pacer.prices(running)
     prove every taker: Producer {
       pacer.room() < prices.left()
         or prices.charged() + prices.cost(taker, pacer.room()) >= prices.work()

@@ -36,6 +36,8 @@ pub fn Forecast.trigger(self) -> Space { @goal - @runway }
 
 // The trigger keeps its distance from the goal, as far as its bounds allow.
 pub fn Forecast.move_goal(edit self, goal: Space) {
+  claim @goal == goal and @has_followed_goal(old self)
+
   @goal = goal
   @runway = @runway.clamp(goal.ceil_div(20), goal)
 }
@@ -143,6 +145,14 @@ pub spec fn Forecast.has_learned(self, before: Forecast, seen: Observation) -> B
     and @is_guess == (before.is_guess and not is_complete)
     and @expected == expected
     and @runway == min(max(usual, max(for_refusals, for_debts)), @goal)
+}
+
+// The trigger is as far from the goal as it was, within its bounds, and nothing else is forgotten.
+pub spec fn Forecast.has_followed_goal(self, before: Forecast) -> Bool {
+  @goal - @runway == max(min(@goal - before.runway, @goal * 95 / 100), 0)
+    and @expected == before.expected
+    and @worst == before.worst
+    and @is_guess == before.is_guess
 }
 
 // No request was held up, and the background kept up. Alone, it could have done this cycle's work,

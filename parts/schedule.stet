@@ -48,6 +48,8 @@ fn Stretch.consume(edit self, producer: Producer, amount: Space) -> Work {
 
 // The share of the work that falls on the space that's left.
 fn Stretch.work_left(self) -> Work {
+  claim result == @work - @work_spent()
+
   if @left() == 0 { 0 } else { @work - price(@consumed, @space, @work) }
 }
 
@@ -60,11 +62,16 @@ fn price(taken: Space, space: Space, work: Work) -> Work {
   work.mul_div(taken, space, :ceiling) else never
 }
 
-pub type Schedule { runway: Stretch, reserve: Stretch }
-  claim @runway.space > 0
+// What was consumed before the last squeeze, its share of the work, and what it was charged.
+spec data Past { consumed: Int = 0, work: Int = 0, charged: Int = 0 }
+
+pub type Schedule { runway: Stretch, reserve: Stretch, past: ProofOnly<Past> = proof_only(Past {}) }
+  claim @runway.space > 0 or (@past.consumed > 0 and @reserve.space > 0)
   claim @reserve.consumed == 0 or @runway.consumed == @runway.space
   claim @runway.space + @reserve.space <= Int.max_value()
-  claim @runway.work + @reserve.work <= Int.max_value()
+  claim @past.work + @runway.work + @reserve.work <= Int.max_value()
+  claim 0 <= @past.work <= @past.charged
+  claim @past.consumed > 0 or (@past.consumed == 0 and @past.charged == 0)
 
 // `planned_runway` is the runway of a cycle that starts just at the trigger.
 pub fn Schedule.new(
@@ -108,12 +115,28 @@ pub fn Schedule.left(self) -> Space { @runway.left() + @reserve.left() }
 pub fn Schedule.squeeze(edit self, room: Space, planned_runway: Space, reserve: Space) {
   require 0 < room < @left()
 
+  claim @is_squeezed_from(old self, room, planned_runway, reserve)
+  claim @left() == room and @work() == (old self).work()
+  claim @consumed() == (old self).consumed() and @charged() == (old self).charged()
+  claim @runway.left() <= (old @runway).left() and @reserve.left() <= (old @reserve).left()
+  claim every producer: Producer {
+    @most_charged_to(producer) >= (old self).most_charged_to(producer)
+  }
+
+  proof nothing_is_charged_at_first(self)
+  proof charges_cover_the_work_spent(@runway)
+  proof charges_cover_the_work_spent(@reserve)
+  spec spent = @past.work + @runway.work_spent() + @reserve.work_spent()
+
   usual = reserve_within(room, planned_runway, reserve)
   held_back = usual.clamp(room - @runway.left(), @reserve.left())
   work = @runway.work_left() + @reserve.work_left()
   reserve_work = if held_back == 0 { 0 } else { @reserve.work_left() }
-  @runway = Stretch { space: room - held_back, work: work - reserve_work }
-  @reserve = Stretch { space: held_back, work: reserve_work }
+  self = Schedule {
+    runway: Stretch { space: room - held_back, work: work - reserve_work },
+    reserve: Stretch { space: held_back, work: reserve_work },
+    past: proof_only(Past { consumed: @consumed(), work: spent, charged: @charged() }),
+  }
 }
 
 // Returns the charge for the space. Space past the end of the reserve is free, since the worst case
@@ -125,7 +148,7 @@ pub fn Schedule.consume(edit self, producer: Producer, amount: Space) -> Work {
   claim @consumed() + @left() == (old self).consumed() + (old self).left()
   claim result == @charged() - (old self).charged()
   claim result == @charged_to(producer) - (old self).charged_to(producer)
-  claim @charged_to(producer) <= @work()
+  claim @most_charged_to(producer) <= @work()
   claim every other: Producer {
     other == producer or @charged_to(other) == (old self).charged_to(other)
   }
@@ -150,6 +173,8 @@ spec fn Stretch.charged_to(self, producer: Producer) -> Int {
 
 spec fn Stretch.charged(self) -> Int { total_share(@takings.values(), @space, @work) }
 
+spec fn Stretch.work_spent(self) -> Int { share(@consumed, @space, @work) }
+
 spec fn total_share(takings: [Space], space: Int, work: Int) -> Int {
   takings.sum(taken => share(taken, space, work))
 }
@@ -164,16 +189,22 @@ pub spec fn Schedule.cost(self, producer: Producer, amount: Int) -> Int {
 }
 
 // The part of the room that has been consumed.
-pub spec fn Schedule.consumed(self) -> Int { @runway.consumed + @reserve.consumed }
+pub spec fn Schedule.consumed(self) -> Int { @past.consumed + @runway.consumed + @reserve.consumed }
 
 pub spec fn Schedule.reserve_space(self) -> Int { @reserve.space }
 
-pub spec fn Schedule.work(self) -> Int { @runway.work + @reserve.work }
+pub spec fn Schedule.work(self) -> Int { @past.work + @runway.work + @reserve.work }
 
-pub spec fn Schedule.charged(self) -> Int { @runway.charged() + @reserve.charged() }
+pub spec fn Schedule.charged(self) -> Int { @past.charged + @runway.charged() + @reserve.charged() }
 
+// What a producer has been charged at these prices.
 pub spec fn Schedule.charged_to(self, producer: Producer) -> Int {
   @runway.charged_to(producer) + @reserve.charged_to(producer)
+}
+
+// The most that it can have been charged in the whole cycle.
+pub spec fn Schedule.most_charged_to(self, producer: Producer) -> Int {
+  @past.work + @charged_to(producer)
 }
 
 // The expected work is on the runway, and the rest of the worst case is on the reserve.
@@ -189,6 +220,32 @@ pub spec fn Schedule.spreads(
     and @runway.space == max(room, 1) - @reserve.space
     and @runway.work == (if @reserve.space > 0 { expected } else { worst })
     and @reserve.work == worst - @runway.work
+}
+
+// The reserve is a new schedule's, as far as neither stretch grows. Each keeps the work that it had
+// left, unless there's no room for a reserve.
+spec fn Schedule.is_squeezed_from(
+  self,
+  before: Schedule,
+  room: Int,
+  planned_runway: Int,
+  reserve: Int,
+) -> Bool {
+  usual = min(reserve, max(room / 2, room - max(planned_runway, 1)))
+  runway_work = before.runway.work - before.runway.work_spent()
+  reserve_work = before.reserve.work - before.reserve.work_spent()
+  @reserve.space == min(max(usual, room - before.runway.left()), before.reserve.left())
+    and @runway.space == room - @reserve.space
+    and @reserve.work == (if @reserve.space > 0 { reserve_work } else { 0 })
+    and @runway.work == runway_work + reserve_work - @reserve.work
+}
+
+// The prices that hold in this much room. This is code, since a spec can't edit, but only claims
+// call it.
+pub fn Schedule.fitted_to(self, room: Space, planned_runway: Space, reserve: Space) -> Schedule {
+  var fitted = copy self
+  if 0 < room < @left() { fitted.squeeze(room, planned_runway, reserve) }
+  fitted
 }
 
 pub spec fn Schedule.has_prices_of(self, other: Schedule) -> Bool {
@@ -279,6 +336,14 @@ proof fn no_shares_of_nothing(takings: [Space], space: Space, work: Work) {
   if takings.size > 0 {
     no_shares_of_nothing(takings[..takings.size - 1], space, work)
   }
+}
+
+// The producers together have been charged at least that, and no one of them more.
+proof fn charges_cover_the_work_spent(stretch: Stretch) {
+  claim 0 <= stretch.work_spent() <= stretch.charged()
+  claim every producer: Producer { stretch.charged_to(producer) <= stretch.work_spent() }
+
+  keeps_pace(stretch)
 }
 
 proof fn keeps_pace(stretch: Stretch) {
