@@ -310,12 +310,13 @@ pub proof fn little_room_leaves_little_work(schedule: Schedule, room: Space) {
   }
 
   keeps_pace(schedule.runway)
-  keeps_pace(schedule.reserve)
+  keeps_pace(schedule.reserve)  // The room may end in either stretch.
 }
 
 pub proof fn nothing_is_charged_at_first(schedule: Schedule) {
   claim if schedule.consumed() == 0 { schedule.charged() == 0 }
 
+  // The runway is untouched.
   no_shares_of_nothing(
     schedule.runway.takings.values(),
     schedule.runway.space,
