@@ -44,6 +44,7 @@ builds it.
 | `assist(producer, work)` | Reports a producer's work, and returns what it still owes. |
 | `end_cycle(outcome, freed)` | Reports that the cycle was `:completed` or `:abandoned`, and forgives all debts. |
 | `release(freed)` | Reports space that was freed at any other time. Don't count it again in `end_cycle`. |
+| `change_limit(limit)` | Changes the hard limit at once, and keeps what the pacer has learned. |
 | `owed_by(producer)`, `credit()`, `work_done()`, `totals()` | Read the books. |
 | `used`, `limit`, `room()`, `is_running()`, `trigger()`, `expected_work()` | Read the rest of the state. |
 
@@ -107,6 +108,28 @@ producer.
 To make refusals and waits rare, keep requests small beside the reserve: one for 1% of the cycle's
 reserve is only short of room once 99% of the worst case is done or owed.
 
+## Changing the limit
+Call `change_limit` whenever your quota changes, even during a cycle or on a shared pacer.
+
+- **The goal** is worked out again, with the same `reserve_percent`. The trigger keeps its distance
+  from the goal, but stays between 0 and 95% of it. If that alters the distance, the old one is
+  forgotten.
+- **Room that's gained** counts as released space does, so look for answers afterward.
+- **Waiting requests** keep their places, even one that's now over the limit. An earlier refusal is
+  judged by the limit that it was made under.
+- **Prices.** A cycle that has consumed nothing is priced as if it had started under the new limit.
+  Any other keeps its prices, unless a consumption finds less room than they cover. Then the work
+  that's left is squeezed into that room, so that the cycle still finishes in time. So **a lower limit
+  can make the rest of a cycle's space dearer,** and a single unit of room bears all of that work.
+  Each squeeze starts the rounding afresh.
+
+Two changes are bad reports, and leave the old limit in force:
+
+| `BadReport` | When | What to do |
+|-|-|-|
+| `:limit_below_used` | The limit is below the space in use. | Free some space, and try again. |
+| `:no_room_for_cycle` | The limit equals the space in use, the running cycle has consumed something, and its worst case isn't yet done or owed. No space would be left to charge for the rest. | Leave some room, or end the cycle first. |
+
 ## How it paces
 The top tenth of the limit is a reserve (`reserve_percent` changes that), and the *goal* is to end
 each cycle short of it. When a cycle starts, its expected work is spread evenly over the space up to
@@ -120,9 +143,9 @@ spread over as much space as was planned, or over half its room if that's less. 
 room, that unit is charged the whole worst case.
 
 Until something has been consumed in a cycle, each `release` sets its prices again, to what they'd be
-had it started with the room that there now is. From the first unit consumed, they're fixed. So **a
-cycle that consumes its last scraps of room before any release still charges the worst case for
-them,** and the space that's released afterward is free.
+had it started with the room that there now is. From the first unit consumed, they're fixed, unless
+the limit falls. So **a cycle that consumes its last scraps of room before any release still charges
+the worst case for them,** and the space that's released afterward is free.
 
 A producer's total at each of those two prices is rounded up to a whole unit. So choose a small unit
 of work, such as a byte scanned and not a file.
@@ -155,7 +178,8 @@ These hold for any settings and any series of calls, one at a time.
   has the whole reserve, unless the goal is 0.
 - Space that's released before a cycle's first consumption is priced as if it had been free from the
   start. Until it goes on to grant a request, the release leaves credit, work done and held-up
-  requests alone. From the first unit consumed, no call changes the prices.
+  requests alone. From the first unit consumed, no call changes the prices, unless a lower limit has
+  taken room that they cover.
 - At each price, a producer is charged in proportion to its own total, rounded up. Its consumption
   never changes another's debt.
 
@@ -171,14 +195,28 @@ These hold for any settings and any series of calls, one at a time.
 - Requests are turned away exactly as described above. Once a cycle is completed, the request that
   was at the front when it started is no longer waiting.
 
+**Changing the limit**
+- The space in use is never over the limit in force, which only `change_limit` changes.
+- A change is rejected in just the two cases above. One that's rejected, or that's to the same limit,
+  changes nothing.
+- A change leaves the expected work alone. If it grants nothing, it charges nothing, and leaves debts
+  and credit as they are. Otherwise only its grants change them.
+- The goal and the trigger move as described above. Waiting requests keep their places, unless they're
+  granted. A change forgets a refusal only if it makes room for it, and never makes one count.
+- A cycle that has consumed nothing is priced for the new limit, before any grant. In any other,
+  prices change only at a consumption that finds less room than they cover, and then as NOTES.md says.
+
 **Finishing in time**
 - If the last of the space is consumed during a cycle, then at least the worst case has been done or
-  is owed, however its prices were set. That's never less than `worst_work`.
+  is owed, however its prices were set. That's never less than `worst_work`. The same holds if a
+  lower limit takes the last of the room from a cycle that has consumed something.
 - A request can be refused before then, with room left. Any producer that took that room would be
   charged at least the rest of the worst case. The share of the worst case that's neither done nor
-  owed is at most that room's share of the cycle's reserve.
+  owed is at most that room's share of the cycle's reserve. After a lower limit, that means the
+  reserve as it's squeezed into the room, so it may promise nothing until more is consumed.
 - The proof stops at what's owed. It can't make producers do the work, or know that `worst_work` is
-  enough. A cycle that starts with no room asks for nothing until space is released and consumed.
+  enough. A cycle that starts with no room, or loses it all before consuming any, asks for nothing
+  until there's room again and it's consumed.
 
 **When a cycle is due**
 - Consuming up to the trigger between cycles makes one due. So does a refused request no larger than
@@ -190,9 +228,11 @@ These hold for any settings and any series of calls, one at a time.
 - A request for nothing, or for more than the limit, changes nothing.
 
 **The trigger**
-- Only `end_cycle` changes the trigger and the expected work. It does so exactly as NOTES.md says,
-  from the outcome, the work, the debts that the background paid, the consumption and the requests
-  that were held up. No work that's reported to `assist` counts as background work.
+- Apart from a change of limit, which moves the trigger with the goal, only `end_cycle` changes the
+  trigger and the expected work. It does so exactly as NOTES.md says, from the outcome, the work, the
+  debts that the background paid, the consumption and the requests that were held up. No work that's
+  reported to `assist` counts as background work. The moves below are from where the trigger stood
+  just before that call.
 - If a refused request no larger than the limit had to wait for the cycle, or a request was left at
   the front of the line while it ran, the trigger moves earlier by at least its size, or else to 0.
 - If the background fell behind, the trigger moves earlier by at least a quarter of its distance from
@@ -223,8 +263,10 @@ No arithmetic in the package overflows. While memory lasts, it has no panics but
 - How much background work a producer that waits has to wait for, in all.
 - That a request for half of the limit gets past seven small writers within two cycles.
 - Which `BadReport` a bad report gets, the numbers in an `OverLimit`, and their messages.
+- That a cycle whose limit moves charges no more than its worst case, apart from rounding.
 - Sharing a pacer between cores.
-- That calls stay quick with 300,000 producers, in debt or in line. No test measures memory.
+- That calls stay quick with 300,000 producers, in debt or in line, or as many changes of limit in
+  one cycle. No test measures memory.
 - The demo, and its loop for a waiting writer: with or without background work, a write is given up
   only if it wouldn't fit in a compacted log.
 
