@@ -8,7 +8,6 @@ pub module
 // Tasks may share a pacer, and a panic in a shared value ends the whole program.
 must only panic explicitly
 
-import hint
 import ./parts/forecast { Forecast, Observation }
 import ./parts/ledger { Ledger }
 import ./parts/schedule { Schedule }
@@ -347,7 +346,6 @@ pub fn Pacer.consume(edit self, producer: Producer, amount: Space) -> Work fails
   // A lower limit may have taken room that the prices counted on. They only rise now, so that room
   // which came back in the meantime costs nobody anything.
   if running.schedule.left() > room and amount > 0 {
-    hint.cold_path()
     running.schedule.squeeze(room, @forecast.runway, @limit - @forecast.goal)
   }
 

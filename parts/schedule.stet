@@ -3,7 +3,6 @@
 // The room has two stretches. The runway comes first, and pays for the work that's expected. The
 // reserve is only reached if that wasn't enough, and pays for the rest of the worst case.
 
-import hint
 import ./units { Producer, Space, Work }
 
 // Some space, and the work that consuming all of it pays for.
@@ -129,7 +128,6 @@ pub fn Schedule.squeeze(edit self, room: Space, planned_runway: Space, reserve: 
   proof charges_cover_the_work_spent(@reserve)
   spec spent = @past.work + @runway.work_spent() + @reserve.work_spent()
 
-  hint.no_inline()  // This is rare, and would slow every consumption.
   usual = reserve_within(room, planned_runway, reserve)
   held_back = usual.clamp(room - @runway.left(), @reserve.left())
   work = @runway.work_left() + @reserve.work_left()
