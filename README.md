@@ -106,7 +106,8 @@ several can wait at once, as on a shared pacer, whoever collects them has to pas
 producer.
 
 To make refusals and waits rare, keep requests small beside the reserve: one for 1% of the cycle's
-reserve is only short of room once 99% of the worst case is done or owed.
+reserve is only short of room once 99% of the worst case is done or owed. That doesn't hold for a
+limit that falls during the cycle, which can leave it short of room at any point.
 
 ## Changing the limit
 Call `change_limit` whenever your quota changes, even during a cycle or on a shared pacer.
@@ -114,6 +115,7 @@ Call `change_limit` whenever your quota changes, even during a cycle or on a sha
 - **The goal** is worked out again, with the same `reserve_percent`. The trigger keeps its distance
   from the goal, but stays between 0 and 95% of it. If that alters the distance, the old one is
   forgotten.
+- **`worst_work`** stays as it is, so give one that's enough for the highest limit you'll set.
 - **Room that's gained** counts as released space does, so look for answers afterward.
 - **Waiting requests** keep their places, even one that's now over the limit. An earlier refusal is
   judged by the limit that it was made under.
@@ -121,7 +123,7 @@ Call `change_limit` whenever your quota changes, even during a cycle or on a sha
   Any other keeps its prices, unless a consumption finds less room than they cover. Then the work
   that's left is squeezed into that room, so that the cycle still finishes in time. So **a lower limit
   can make the rest of a cycle's space dearer,** and a single unit of room bears all of that work.
-  Each squeeze starts the rounding afresh.
+  The new prices stay even if the limit rises again. Each squeeze starts the rounding afresh.
 
 Two changes are bad reports, and leave the old limit in force:
 
@@ -168,20 +170,21 @@ These hold for any settings and any series of calls, one at a time.
   once or by a grant. Only a cycle's end forgives, and it forgives just what was owed.
 - No producer owes anything while there's credit.
 - Producers owe, in all, exactly as much as the cycle's work is behind its charges.
-- Spare work pays debtors in the order of their line. A new debtor joins at the back, and nobody has
-  two places. A producer at the front that runs up more debt goes to the back, so it can't keep
-  the others waiting.
+- Spare work pays debtors in turn, each with one place in their queue. A new debtor joins at the back,
+  and so does the one at the front if it runs up more debt. Any other keeps its place, even if it
+  pays in full and then owes again. So a newer debt can be paid before an older one.
 
 **The limit and the prices**
 - Consumption is refused exactly when it would cross the limit, and a refusal charges nothing.
 - A cycle starts with the reserve and the two prices described above. One that starts by the trigger
   has the whole reserve, unless the goal is 0.
 - Space that's released before a cycle's first consumption is priced as if it had been free from the
-  start. Until it goes on to grant a request, the release leaves credit, work done and held-up
-  requests alone. From the first unit consumed, no call changes the prices, unless a lower limit has
-  taken room that they cover.
-- At each price, a producer is charged in proportion to its own total, rounded up. Its consumption
-  never changes another's debt.
+  start. Apart from its grants, the release leaves credit, work done and held-up requests alone.
+- From the first unit consumed, no call changes the prices, unless a lower limit has taken room that
+  they cover.
+- At each price, a producer is charged in proportion to its own total, rounded up. Each squeeze
+  starts that total again, so a limit that keeps falling can round up every consumption.
+- One producer's consumption never changes another's debt.
 
 **The line for space**
 - Asking is just consuming, or a bad report, or joins the back of the line, exactly as described
@@ -192,6 +195,8 @@ These hold for any settings and any series of calls, one at a time.
   own producer withdraws it, with none. Each answer is collected once, oldest first.
 - Each grant changes the pacer exactly as `consume` would at that moment. A release sets the prices
   first, and grants at a cycle's end are free.
+- A call that makes grants changes no debts but those of the producers that leave the line. That it
+  charges them for nothing besides their grants is only tested.
 - Requests are turned away exactly as described above. Once a cycle is completed, the request that
   was at the front when it started is no longer waiting.
 
@@ -200,20 +205,22 @@ These hold for any settings and any series of calls, one at a time.
 - A change is rejected in just the two cases above. One that's rejected, or that's to the same limit,
   changes nothing.
 - A change leaves the expected work alone. If it grants nothing, it charges nothing, and leaves debts
-  and credit as they are. Otherwise only its grants change them.
+  and credit as they are. If it makes grants, the rules for grants above apply.
 - The goal and the trigger move as described above. Waiting requests keep their places, unless they're
   granted. A change forgets a refusal only if it makes room for it, and never makes one count.
 - A cycle that has consumed nothing is priced for the new limit, before any grant. In any other,
-  prices change only at a consumption that finds less room than they cover, and then as NOTES.md says.
+  prices change only when a consumption finds less room than they cover. The work that's left is then
+  squeezed into that room, exactly as NOTES.md says.
 
 **Finishing in time**
 - If the last of the space is consumed during a cycle, then at least the worst case has been done or
   is owed, however its prices were set. That's never less than `worst_work`. The same holds if a
   lower limit takes the last of the room from a cycle that has consumed something.
 - A request can be refused before then, with room left. Any producer that took that room would be
-  charged at least the rest of the worst case. The share of the worst case that's neither done nor
-  owed is at most that room's share of the cycle's reserve. After a lower limit, that means the
-  reserve as it's squeezed into the room, so it may promise nothing until more is consumed.
+  charged at least the rest of the worst case.
+- The less room a refusal leaves, the less work can be missing. If the room is a tenth of the cycle's
+  reserve, at most a tenth of the worst case is neither done nor owed, and so on for any share. A lower
+  limit can shrink the reserve to fit the room, so just after one, nearly all the work may be missing.
 - The proof stops at what's owed. It can't make producers do the work, or know that `worst_work` is
   enough. A cycle that starts with no room, or loses it all before consuming any, asks for nothing
   until there's room again and it's consumed.
@@ -222,9 +229,9 @@ These hold for any settings and any series of calls, one at a time.
 - Consuming up to the trigger between cycles makes one due. So does a refused request no larger than
   the limit, until a cycle starts or there's room for it, whatever else is refused meanwhile.
 - While anyone waits and no cycle is running, one is due.
-- When a cycle ends, the next is due at once only for such a refusal or a waiting request, or if usage
-  is at or over the trigger and the cycle was abandoned or had space consumed during it or granted at
-  its end.
+- Apart from those refusals and waits, a cycle is due only if usage is at or over the trigger and
+  there's something new to clean. After a completed cycle, that means space was consumed or granted
+  since it began. So a lower limit makes none due in a program that has been quiet since then.
 - A request for nothing, or for more than the limit, changes nothing.
 
 **The trigger**
