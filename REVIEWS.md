@@ -45,3 +45,51 @@ means that a cycle started with 500 in use, and A then consumed 100.
 I also saw these, which earlier tickets settled: a large request refused with nothing asked of anyone,
 a cycle's last unit of room bearing the whole worst case, rounding for each producer, and plain
 consuming that gets a waiting request turned away.
+
+## 2027-01-07, a second review, at fd7bc03
+**No bug found.**
+
+### What I tried
+I looked where the review above didn't, again through a separate program.
+- Every series of up to 7 calls, from 25 choices, on four tiny pacers: 1.6 billion in all. They
+  checked the line, the books and several rules that the README calls only tested. Grants cost just
+  what plain consuming does, no cycle overcharged beyond rounding, and refusals had the right numbers.
+- Memory, in ten patterns of churn. It was the same after 20,000,000 rounds as after 2,000,000, and a
+  million producers took about 75 MB. None of 54 patterns of ids slowed 300,000 producers past 0.5 s.
+- 4,000 steady loads of 120 cycles, with late starts and 1 to 50 producers that help or wait. Once
+  settled, 49 had refusals, all as in gap 3 below.
+- `stet release` of the package and of a caller, which gave the same answers as `stet run`. A task
+  that's canceled, or that panics between calls, leaves a shared pacer usable.
+- The demo with a log of 2,000,000, about 20% and 95% live, and a background that stops. No write
+  was refused.
+
+### For the owner to decide
+These are new, and each follows the rules as they're written. The likeliest to hurt is first. Unless
+it says otherwise, the limit and `worst_work` are 1,000, and the expected work is 200.
+
+1. **A grant can take the room that the compactor needs for its own copies.** With 950 in use, A asks
+   for 100 and waits. Start a cycle. The compactor consumes 20, and releases the old segment of 80.
+   A is granted in that call, so the next copy of 20 is refused, and a compactor that needs it can't
+   go on. With nobody waiting, it has 110 of room. The README says that `consume` suits such copies.
+2. **A late report counts toward the next cycle.** On a shared pacer with 500 in use, start a cycle.
+   A consumes 490 and owes 920. The background does 200, the cycle is completed, freeing 100, and the
+   next starts. A's report of 920 is accepted as credit, and B takes all the room and owes just 80.
+   The README says to collect reports before ending a cycle, but no call says which cycle one is for.
+3. **Many producers that wait out their debts can fill the space with no work done.** The limit and
+   `worst_work` are 100,000, the expected work is 20,000, and a cycle starts on time. 550 producers
+   each consume 100, which is 1% of the reserve as the README advises, and wait. The next is refused.
+   In steady loads this recurred only where one request from each added up to more than the reserve.
+4. **A background that reports seldom holds producers up, and the trigger stays at its latest.** With
+   a limit of 100,000, a cycle takes 30,000 of work at 100 a tick, and A consumes 10 a tick. If the
+   background reports every tick, A is never stalled. If it reports three times a cycle, A waits for
+   33% of each cycle, or else does 22% of the work. The README doesn't say to report often.
+5. **Space that's released just after a cycle ends is too late for the line.** With 900 in use, A asks
+   for 300. Start a cycle, complete it freeing nothing, and release 500, as a compactor might once it
+   has deleted its old files. A has been turned away. With the release first, it's granted.
+6. **One huge cycle sets the reserve's price for good.** Abandon a cycle after 1,000,000 of work, and
+   complete a thousand of 200. The expected work is 200 again, but a unit of the reserve costs 9,998,
+   where it would have cost 8. Only a new pacer forgets it.
+7. **A first cycle with nothing to do discards the user's guess.** Start and complete one on an empty
+   store, and the expected work is 0. The next cycle charges nothing until the reserve is reached.
+8. **A request outlives its producer.** If a task panics while it waits, its request is still granted,
+   and that space stays in use until whoever collects the answer releases it.
