@@ -194,6 +194,20 @@ test "a grant under a lower limit is charged as consuming would be" {
   expect pacing.owed_by(bob) == 150 and pacing.owed_by(cy) == 800
 }
 
+test "a limit of the space in use stops all writes, even in the middle of a cycle" {
+  var pacing = with_prices_fixed()
+  expect pacing.change_limit(599) fails :limit_below_used
+  pacing.change_limit(600)
+  expect pacing.owed_by(ann) == 50
+  expect pacing.consume(bob, 400) fails OverLimit { wanted: 400, room: 0 }
+  expect pacing.ask(cy, 100) == :waiting
+
+  // The rest of the worst case falls on the room that comes back.
+  pacing.release(200)
+  expect pacing.collect_answers() == [granted(cy, 100)] and pacing.owed_by(cy) == 108
+  expect pacing.consume(bob, 100) == 843
+}
+
 test "a limit can't take a cycle's last room until the worst case is done or owed" {
   var pacing = with_prices_fixed()
   pacing.background_work(999)
