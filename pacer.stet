@@ -524,7 +524,7 @@ pub fn Pacer.change_limit(edit self, limit: Space) fails BadReport {
   spec room = limit - old @used
   spec has_consumed = (old self).consumed_in_cycle() > 0
 
-  claim succeeds == (old self).accepts_limit(limit)
+  claim succeeds == (limit >= old @used)
   claim if fails or limit == old @limit { identical(self, old self) }
   claim if succeeds {
     @limit == limit and @refused == if old @refused > room { old @refused } else { 0 }

@@ -173,11 +173,6 @@ fn Model.respond(edit self, step: Step) -> Response {
 
 fn Model.change_limit(edit self, limit: Int) -> Response {
   if limit < @used { return :rejected(:limit_below_used) }
-  if limit == @used and @cycle is some(cycle) and not cycle.takers.is_empty() {
-    done_or_owed = cycle.background + cycle.assisted + cycle.debts.sum()
-    if done_or_owed < max(@worst, 2 * @expected) { return :rejected(:no_room_for_cycle) }
-  }
-
   distance = @goal - @trigger
   @limit = limit
   @goal = limit * (100 - @reserve_percent) / 100
