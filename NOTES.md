@@ -1,13 +1,7 @@
 # Notes
 
 ## Open questions
-The ticket on changing the limit doesn't say what a lower limit does to a cycle whose prices are
-fixed. At those prices, space could run out before the worst case was charged, against rules 5 and 9.
-1. Is it right that the prices rise? They do, so that the limit can follow the quota. The other way
-   to keep the rules is to reject such a limit until the cycle ends.
-2. Should such a cycle accept a limit that leaves it no room at all? A change charges nothing, and
-   there would be no space left to charge for. So it's a bad report, unless the worst case is done or
-   owed already. Accepting it would take an exception to rules 5 and 9.
+None.
 
 ## Rules that must always hold
 1. No work goes missing: work charged equals work paid, forgiven at a cycle's end or still owed, in
@@ -17,7 +11,9 @@ fixed. At those prices, space could run out before the worst case was charged, a
    that waits hasn't consumed yet, and is only turned away if it would cross the limit.
 4. A producer is charged in proportion to what it consumes, and never for what another consumes.
 5. If producers do the work that they're asked for, a cycle is done by the time space runs out,
-   which is when its last unit is consumed. If a request is refused with room left:
+   which is when its last unit is consumed. The one exception is a cycle that starts with no room,
+   or whose limit is set to the space in use. It asks for nothing until there's room again and it's
+   consumed. If a request is refused with room left:
    - Any producer that took that room would be charged at least the rest of the worst case.
    - The share of the worst case that's neither done nor owed is at most that room's share of the
      cycle's reserve.
@@ -26,8 +22,8 @@ fixed. At those prices, space could run out before the worst case was charged, a
 7. A cycle in which the background fell behind never moves the trigger later.
 8. Space that's released before a cycle's first consumption is priced as if it had been free from the
    start.
-9. However prices were set, the worst case is done or owed by the time the last unit of space is
-   consumed.
+9. However prices were set and however the limit moves, a consumption that takes a cycle's last unit
+   of room leaves the worst case done or owed. Room can only run out sooner by rule 5's exception.
 10. Waiting requests are granted in the order they joined, and the one at the front is never left
     waiting when it fits.
 11. Each request that waits ends in exactly one way: granted, turned away or withdrawn. Once a cycle
@@ -37,6 +33,7 @@ fixed. At those prices, space could run out before the worst case was charged, a
 14. A change of limit leaves the expected work alone. Apart from its grants, it charges nothing, and
     leaves debts and credit as they are.
 15. Changing the limit to what it already is changes nothing.
+16. A limit no lower than the space in use is always accepted.
 
 ## Other rules
 - The user gives the bound on a cycle's work, `worst_work`. A cycle that takes more may meet the limit.
@@ -62,7 +59,6 @@ fixed. At those prices, space could run out before the worst case was charged, a
   that comes back before that consumption is as good as never lost.
 - A cycle that has consumed nothing is priced as if it had started under the limit in force.
 - Room that a higher limit adds counts as released space does: for prices, grants and refusals.
-- A cycle that starts with no room asks nothing of producers until space is released and consumed.
 - The first trigger is half the goal, and no trigger is later than 95% of it. After a cycle in which
   producers consumed space and did all the work, the trigger is 0.
 - A change of limit works the goal out again. The trigger keeps its distance from the goal, but stays

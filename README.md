@@ -125,12 +125,11 @@ Call `change_limit` whenever your quota changes, even during a cycle or on a sha
   can make the rest of a cycle's space dearer,** and a single unit of room bears all of that work.
   The new prices stay even if the limit rises again. Each squeeze starts the rounding afresh.
 
-Two changes are bad reports, and leave the old limit in force:
-
-| `BadReport` | When | What to do |
-|-|-|-|
-| `:limit_below_used` | The limit is below the space in use. | Free some space, and try again. |
-| `:no_room_for_cycle` | The limit equals the space in use, the running cycle has consumed something, and its worst case isn't yet done or owed. No space would be left to charge for the rest. | Leave some room, or end the cycle first. |
+A limit below the space in use is a bad report, `:limit_below_used`, and leaves the old limit in
+force. Any other is accepted. So **if your quota falls below the space in use, set the limit to
+`used`,** which stops all writes. Space that's freed is room again, so lower the limit as it's freed,
+until you reach the quota. Debts still stand, but a running cycle asks for nothing more until there's
+room again and it's consumed. The rest of its work is then squeezed into that room.
 
 ## How it paces
 The top tenth of the limit is a reserve (`reserve_percent` changes that), and the *goal* is to end
@@ -202,8 +201,8 @@ These hold for any settings and any series of calls, one at a time.
 
 **Changing the limit**
 - The space in use is never over the limit in force, which only `change_limit` changes.
-- A change is rejected in just the two cases above. One that's rejected, or that's to the same limit,
-  changes nothing.
+- A change is rejected exactly when the limit is below the space in use. One that's rejected, or
+  that's to the same limit, changes nothing.
 - A change leaves the expected work alone. If it grants nothing, it charges nothing, and leaves debts
   and credit as they are. If it makes grants, the rules for grants above apply.
 - The goal and the trigger move as described above. Waiting requests keep their places, unless they're
@@ -214,16 +213,16 @@ These hold for any settings and any series of calls, one at a time.
 
 **Finishing in time**
 - If the last of the space is consumed during a cycle, then at least the worst case has been done or
-  is owed, however its prices were set. That's never less than `worst_work`. The same holds if a
-  lower limit takes the last of the room from a cycle that has consumed something.
+  is owed, however its prices were set and however the limit has moved. That's never less than
+  `worst_work`.
 - A request can be refused before then, with room left. Any producer that took that room would be
   charged at least the rest of the worst case.
 - The less room a refusal leaves, the less work can be missing. If the room is a tenth of the cycle's
   reserve, at most a tenth of the worst case is neither done nor owed, and so on for any share. A lower
   limit can shrink the reserve to fit the room, so just after one, nearly all the work may be missing.
 - The proof stops at what's owed. It can't make producers do the work, or know that `worst_work` is
-  enough. A cycle that starts with no room, or loses it all before consuming any, asks for nothing
-  until there's room again and it's consumed.
+  enough. A cycle that starts with no room, or whose limit is set to the space in use, asks for
+  nothing more until there's room again and it's consumed.
 
 **When a cycle is due**
 - Consuming up to the trigger between cycles makes one due. So does a refused request no larger than

@@ -58,7 +58,6 @@ pub type BadReport =
   | too_much_work
   | already_waiting
   | limit_below_used
-  | no_room_for_cycle
 
 BadReport is Shown {
   fn text(self) -> Text {
@@ -69,7 +68,6 @@ BadReport is Shown {
       :too_much_work => "the work of one cycle doesn't fit in an Int"
       :already_waiting => "the producer is waiting for space already"
       :limit_below_used => "the limit is less than the space in use"
-      :no_room_for_cycle => "the limit leaves the running cycle no room to finish in"
     }
   }
 }
@@ -218,8 +216,17 @@ pub port type Pacer {
 
   claim if @cycle is some(running) { running.schedule.work() == @worst_case() }
 
-  // However a cycle that has consumed space ran out of it, the worst case is done or owed.
-  claim if @consumed_in_cycle() > 0 and @room() == 0 { @work_unasked() <= 0 }
+  // However the limit has moved, a call that consumes a cycle's last unit of room leaves the worst
+  // case done or owed. Only a change of limit can take the room without consuming it.
+  claim every pub method {
+    if @is_running() and @room() == 0 and (@used > old @used or @granted_since(old self) > 0) {
+      @work_unasked() <= 0
+    }
+  }
+
+  claim every pub method except [change_limit] {
+    if @has_run_out_early() { (old self).has_run_out_early() }
+  }
 
 // Fails if more than the limit is in use already.
 pub fn Pacer.new(settings: Settings) -> Pacer fails OverLimit {
@@ -316,15 +323,15 @@ pub fn Pacer.consume(edit self, producer: Producer, amount: Space) -> Work fails
   // By the time the last of the space goes, the worst case is either done or owed.
   claim if succeeds and amount > 0 and @room() == 0 and @is_running() { @work_unasked() <= 0 }
 
-  // A request may be refused before that. Any producer that took the room that's left would then be
-  // charged the rest, unless the cycle began with no room and has had none since.
-  claim if fails and @is_running() and (@room() > 0 or @consumed_in_cycle() > 0) {
+  // A request may be refused before that, with room left. Any producer that took that room would
+  // then be charged the rest.
+  claim if fails and @is_running() and @room() > 0 {
     every taker: Producer { @work_unasked() <= @cost(taker, @room()) }
   }
 
   // So a request for a small part of the reserve is only refused when as small a part of the worst
   // case is unasked for.
-  claim if fails and @cycle is some(running) {
+  claim if fails and @room() > 0 and @cycle is some(running) {
     @work_unasked() * @prices(running).reserve_space() <= @worst_case() * @room()
   }
 
@@ -518,8 +525,8 @@ fn Pacer.free(edit self, freed: Space) fails BadReport {
 // and the trigger follows the goal. Room that's gained counts as released space does, so waiting
 // requests may be granted.
 //
-// The limit can't be below the space in use. Nor can it take all the room from a cycle that has
-// begun to charge for the worst case, until that's done or owed.
+// The limit can't be below the space in use. If it leaves a running cycle no room, that cycle asks
+// for nothing more until there's room again and it's consumed.
 pub fn Pacer.change_limit(edit self, limit: Space) fails BadReport {
   spec room = limit - old @used
   spec has_consumed = (old self).consumed_in_cycle() > 0
@@ -548,17 +555,13 @@ pub fn Pacer.change_limit(edit self, limit: Space) fails BadReport {
 
   if limit == @limit { return }
   if limit < @used { fail :limit_below_used }
-  if limit == @used and @cycle is some(running) and running.consumed > 0 {
-    if @books.owed < @forecast.work_to_cover() - running.work { fail :no_room_for_cycle }
-  }
-
   @set_limit(limit)
   @serve_line()
 }
 
 // All that a change of limit does before any grant.
 fn Pacer.set_limit(edit self, limit: Space) {
-  proved require @accepts_limit(limit)
+  proved require limit >= @used
 
   claim identical(self, Pacer {
     ..old self,
@@ -843,6 +846,11 @@ spec fn Pacer.worst_case(self) -> Int {
 // The part of the worst case that's neither done nor owed.
 spec fn Pacer.work_unasked(self) -> Int { @worst_case() - @work_done() - @totals().owed }
 
+// The cycle has consumed space and has no room left, but hasn't asked for all of the worst case.
+spec fn Pacer.has_run_out_early(self) -> Bool {
+  @consumed_in_cycle() > 0 and @room() == 0 and @work_unasked() > 0
+}
+
 spec fn Pacer.consumed_in_cycle(self) -> Space { @cycle?.consumed else 0 }
 
 spec fn Pacer.held_up(self) -> Space { @cycle?.held_up else 0 }
@@ -853,10 +861,6 @@ spec fn Pacer.late_work(self) -> Work { @cycle?.late_work else 0 }
 
 spec fn Pacer.accepts(self, work: Work) -> Bool {
   @is_running() and @work_done() + work <= Int.max_value()
-}
-
-spec fn Pacer.accepts_limit(self, limit: Space) -> Bool {
-  limit > @used or (limit == @used and (@consumed_in_cycle() == 0 or @work_unasked() <= 0))
 }
 
 // The cycle's prices are those of one that starts with this much room.
@@ -968,11 +972,11 @@ spec fn Pacer.has_counted(self, before: Pacer, work: Work) -> Bool {
 }
 
 proof fn the_room_covers_the_rest(pacer: Pacer) {
-  claim if pacer.is_running() and (pacer.room() > 0 or pacer.consumed_in_cycle() > 0) {
+  claim if pacer.is_running() and pacer.room() > 0 {
     every taker: Producer { pacer.work_unasked() <= pacer.cost(taker, pacer.room()) }
   }
 
-  claim if pacer.cycle is some(running) {
+  claim if pacer.room() > 0 and pacer.cycle is some(running) {
     pacer.work_unasked() * pacer.prices(running).reserve_space()
       <= pacer.worst_case() * pacer.room()
   }

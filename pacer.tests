@@ -376,6 +376,5 @@ test "failures say what was wrong" {
     "the work of one cycle doesn't fit in an Int",
     "the producer is waiting for space already",
     "the limit is less than the space in use",
-    "the limit leaves the running cycle no room to finish in",
   ]
 }

@@ -179,10 +179,10 @@ test "a lower limit makes no space cheaper, even at the end of the runway" {
 
 test "fixed prices stay if the lost room comes back before anything is consumed" {
   var pacing = with_prices_fixed()
-  pacing.change_limit(601)
+  pacing.change_limit(each(600, 601))
   expect pacing.consume(bob, 0) == 0
   expect pacing.consume(bob, 2) fails OverLimit { .. }
-  if each(false, true) { pacing.change_limit(1000) } else { pacing.release(399) }
+  if each(false, true) { pacing.change_limit(1000) } else { pacing.release(400 - pacing.room()) }
   expect pacing.consume(bob, 100) == 50
 }
 
@@ -208,14 +208,14 @@ test "a limit of the space in use stops all writes, even in the middle of a cycl
   expect pacing.consume(bob, 100) == 843
 }
 
-test "a limit can't take a cycle's last room until the worst case is done or owed" {
+test "a cycle whose limit left it no room asks for nothing, and can still be finished" {
   var pacing = with_prices_fixed()
-  pacing.background_work(999)
-  expect pacing.change_limit(600) fails :no_room_for_cycle
-  expect pacing.room() == 400 and pacing.trigger() == 450 and pacing.credit() == 949
-  if each(false, true) { pacing.background_work(1) } else { pacing.end_cycle(:completed, freed: 0) }
   pacing.change_limit(600)
-  expect pacing.room() == 0
+  expect pacing.consume(bob, 0) == 0 and pacing.ask(cy, 100) == :waiting
+  pacing.background_work(200)
+  expect pacing.totals().charged == 50 and pacing.credit() == 150
+  pacing.end_cycle(:completed, freed: 100)
+  expect pacing.collect_answers() == [granted(cy, 100)] and pacing.room() == 0
 }
 
 test "a limit can take all the room that was gained after the worst case was owed" {
@@ -247,12 +247,12 @@ test "however the limit moves, the worst case is owed when space runs out, and l
   var pacing = Pacer(Settings { ..settings, used: 0 })
   worst = min(max(i128(pacing.expected_work()) * 2, settings.worst_work), most)
   pacing.start_cycle()
-  for turn in turns + [Turn { room: last_room, who: 0, bite: most }] {
+  for turn in turns + [Turn { room: max(last_room, 1), who: 0, bite: most }] {
     before = pacing.totals()
-    pacing.change_limit(pacing.used.saturating_add(max(turn.room, 1)))
+    pacing.change_limit(pacing.used.saturating_add(turn.room))
     expect pacing.totals() == before
     _ = pacing.consume(turn.who % 3, min(turn.bite, pacing.room()))
-    if pacing.room() == 0 { expect pacing.totals().owed >= worst }
+    if turn.room > 0 and pacing.room() == 0 { expect pacing.totals().owed >= worst }
   }
 
   // Each consumption may be rounded up at two prices.
@@ -281,6 +281,8 @@ test "the limit of a shared pacer can change while producers ask for space" {
       expect Pacing.room() == 400 + gains.sum() - grants
       expect Pacing.waiting_count() == 0 or Pacing.room() < 100
 
+      // The limit may have taken the last of the room, and then the cycle needs some to charge for.
+      if Pacing.room() == 0 { Pacing.release(1) }
       _ = Pacing.consume(ann, Pacing.room())
       expect Pacing.totals().owed >= 1000 and Pacing.expected_work() == 200
     }
@@ -291,7 +293,7 @@ test "the limit of a shared pacer can change while producers ask for space" {
 fn move_limit() -> Int {
   var in_force = 1000
   for limit in [700, 1100, 900] {
-    Pacing.change_limit(limit) catch :limit_below_used | :no_room_for_cycle { continue }
+    Pacing.change_limit(limit) catch :limit_below_used { continue }
     in_force = limit
   }
 
