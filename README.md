@@ -77,8 +77,8 @@ ones may then take whatever is freed. Use `ask` to wait for a turn.
 - **Withdrawing** leaves no answer. If `withdraw` returns false, the grant may have come first. Look
   for its answer, and `release` the space if you no longer want it.
 
-`consume` doesn't queue, so that a compactor can use it for its own copies. So **plain consuming can
-take the room, and get a request turned away that would have fitted.**
+`consume` doesn't queue. So **plain consuming can take the room, and get a request turned away that
+would have fitted.**
 
 While anyone waits and no cycle is running, one is due. But waiting asks for no work, so **with no
 background cleaner, the producer has to do the cleanup itself,** or no room will ever be made. This
@@ -108,6 +108,29 @@ producer.
 To make refusals and waits rare, keep requests small beside the reserve: one for 1% of the cycle's
 reserve is only short of room once 99% of the worst case is done or owed. That doesn't hold for a
 limit that falls during the cycle, which can leave it short of room at any point.
+
+## Room for a compactor's copies
+**The pacer keeps no room for the cleanup itself,** since it can't know what that will need. Space
+that a compactor releases can be granted to a waiting request within the same call, or consumed by
+any producer. So a compactor that calls `consume` for each copy can be refused, and be unable to go on.
+
+Have it consume its working space in advance, enough for its largest copy, and keep it. It then
+makes each copy in that space without telling the pacer, and releases only what the segment gains:
+
+```stet
+_ = pacing.consume(compactor, 20)  // Do this once, between cycles, while there's room.
+
+pacing.start_cycle()
+for _ in 0..5 {
+  // Here the compactor copies the 20 that's live in a segment of 80, and deletes the segment.
+  pacing.background_work(40)
+  pacing.release(80 - 20)
+}
+
+pacing.end_cycle(:completed, freed: 0)  // All that was gained has been released already.
+```
+
+The working space counts as in use for as long as it's kept.
 
 ## Changing the limit
 Call `change_limit` whenever your quota changes, even during a cycle or on a shared pacer.
@@ -268,6 +291,7 @@ No arithmetic in the package overflows. While memory lasts, it has no panics but
   out its debts is stalled for under 2% of the time.
 - How much background work a producer that waits has to wait for, in all.
 - That a request for half of the limit gets past seven small writers within two cycles.
+- That a compactor which keeps its working space has room for every copy.
 - Which `BadReport` a bad report gets, the numbers in an `OverLimit`, and their messages.
 - That a cycle whose limit moves charges no more than its worst case, apart from rounding.
 - Sharing a pacer between cores.
