@@ -40,6 +40,7 @@ builds it.
 | `withdraw(producer)` | Takes a request out of the line, and returns whether there was one. |
 | `is_waiting(producer)`, `waiting_count()` | Read the line. |
 | `should_start()`, `start_cycle()` | Says whether a cycle is due, and reports that one has begun. |
+| `cycle_number()` | Returns the number of the latest cycle to start. They're numbered from 1, so it's 0 at first. |
 | `background_work(work)` | Reports background work. It pays debts first, and the rest is credit. |
 | `assist(producer, work)` | Reports a producer's work, and returns what it still owes. |
 | `end_cycle(outcome, freed)` | Reports that the cycle was `:completed` or `:abandoned`, and forgives all debts. |
@@ -284,6 +285,7 @@ No arithmetic in the package overflows. While memory lasts, it has no panics but
 - A negative amount, or a `reserve_percent` outside 1 to 99, is the caller's mistake, and panics at
   the call.
 - A charge panics if the lifetime total is full, which would take 2^64 charges of the largest size.
+- Starting a cycle panics if its number wouldn't fit in an Int, which would take 2^63 cycles.
 
 ## What's only tested
 - Over many cycles, the trigger settles where a steady load needs no help, and follows a load that

@@ -94,6 +94,7 @@ pub port type Pacer {
   forecast: Forecast,
   books: Ledger = Ledger(),
   cycle: Cycle? = none,
+  cycles_started: Int = 0,
   // Whether a new cycle would have anything to look at that the last one didn't. Without this, a
   // quiet program that's over its trigger would clean forever.
   has_new_mess: Bool,
@@ -134,6 +135,7 @@ pub port type Pacer {
   claim every pub method except [change_limit, end_cycle] { identical(@forecast, old @forecast) }
   claim every pub method except [end_cycle] { @totals().forgiven == (old self).totals().forgiven }
 
+  claim every pub method except [start_cycle] { @cycle_number() == (old self).cycle_number() }
   claim every pub method except [start_cycle, end_cycle] {
     @is_running() == (old self).is_running()
   }
@@ -245,6 +247,7 @@ pub fn Pacer.new(settings: Settings) -> Pacer fails OverLimit {
   }
 
   claim if succeeds { not result.is_running() and result.totals().charged == 0 }
+  claim if succeeds { result.cycle_number() == 0 }
   claim if succeeds {
     result.waiting_count() == 0 and result.line.answers.is_empty() and result.is_settled()
   }
@@ -610,6 +613,7 @@ pub fn Pacer.start_cycle(edit self) fails BadReport {
   claim fails == (old self).is_running()
   claim if fails { identical(self, old self) }
   claim @is_running() and @used == old @used
+  claim if succeeds { @cycle_number() == (old self).cycle_number() + 1 }
   claim if succeeds {
     @refused == 0 and @consumed_in_cycle() == 0 and @background_done() == 0
   }
@@ -624,6 +628,7 @@ pub fn Pacer.start_cycle(edit self) fails BadReport {
   }
 
   if @is_running() { fail :cycle_running }
+  @cycles_started = @cycles_started.checked_add(1) else panic("it takes 2^63 cycles to fill an Int")
   @cycle = Cycle { schedule: schedule_for(@forecast, @limit, @used), held_up: @refused }
   @has_new_mess = false
   @refused = 0
@@ -794,6 +799,9 @@ pub fn Pacer.expected_work(self) -> Work { @forecast.expected }
 
 pub fn Pacer.is_running(self) -> Bool { @cycle is not none }
 
+// The number of the latest cycle to start. They're numbered from 1, so it's 0 at first.
+pub fn Pacer.cycle_number(self) -> Int { @cycles_started }
+
 pub fn Pacer.is_waiting(self, producer: Producer) -> Bool { @line.has(producer) }
 
 // How many producers are waiting in line.
@@ -937,6 +945,7 @@ spec fn Pacer.has_only_granted(self, before: Pacer) -> Bool {
     and @refused == before.refused
     and identical(@forecast, before.forecast)
     and @is_running() == before.is_running()
+    and @cycle_number() == before.cycle_number()
     and @has_kept_prices(before)
     and @work_done() == before.work_done()
     and @background_done() == before.background_done()

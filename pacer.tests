@@ -175,6 +175,18 @@ test "reports that make no sense are rejected" {
 // Its goal is 900, so its first trigger is 450.
 fn idle() -> Pacer { Pacer(Settings { limit: 1000, worst_work: 1000 }) }
 
+test "cycles are numbered from 1 as they start, however they end" {
+  var pacer = idle()
+  expect pacer.cycle_number() == 0
+  for number in 1..=3 {
+    pacer.start_cycle()
+    expect pacer.start_cycle() fails :cycle_running
+    expect pacer.cycle_number() == number
+    pacer.end_cycle(each(Outcome.all), freed: 0)
+    expect pacer.cycle_number() == number
+  }
+}
+
 test "a cycle is due at the trigger" {
   var pacer = idle()
   _ = pacer.consume(ann, 449)

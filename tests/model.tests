@@ -63,6 +63,7 @@ type Model {
   answers: List<Answer> = [],
   has_granted_since_start: Bool = false,
   cycle: Cycle? = none,
+  starts: Int = 0,
   charged: Int = 0,
   paid: Int = 0,
   forgiven: Int = 0,
@@ -119,6 +120,7 @@ fn Model.respond(edit self, step: Step) -> Response {
     :start => {
       if @cycle is not none { return :rejected(:cycle_running) }
       @cycle = Cycle { held_up: @refusals }
+      @starts += 1
       @has_mess = false
       @refusals.clear()
       @has_granted_since_start = false
@@ -330,7 +332,7 @@ fn expect_alike(pacing: Pacer, model: Model) {
   is_short_of_room = not model.refusals.is_empty() or not model.waiting.is_empty()
   is_called_for = is_short_of_room or (model.has_mess and model.used >= model.trigger)
   expect pacing.used == model.used and pacing.room() == model.limit - model.used
-  expect pacing.is_running() == (model.cycle is not none)
+  expect pacing.is_running() == (model.cycle is not none) and pacing.cycle_number() == model.starts
   expect pacing.should_start() == (model.cycle is none and is_called_for)
   expect pacing.trigger() == model.trigger and pacing.expected_work() == model.expected
   expect pacing.work_done() == cycle.background + cycle.assisted
