@@ -54,6 +54,7 @@ OverLimit is Shown {
 pub type BadReport =
   | no_cycle
   | cycle_running
+  | wrong_cycle
   | freed_more_than_used
   | too_much_work
   | already_waiting
@@ -64,6 +65,7 @@ BadReport is Shown {
     match self {
       :no_cycle => "no cleanup cycle is running"
       :cycle_running => "a cleanup cycle is running already"
+      :wrong_cycle => "the work is for another cycle than the one that's running"
       :freed_more_than_used => "more space was freed than was in use"
       :too_much_work => "the work of one cycle doesn't fit in an Int"
       :already_waiting => "the producer is waiting for space already"
@@ -140,11 +142,15 @@ pub port type Pacer {
     @is_running() == (old self).is_running()
   }
 
-  claim every pub method except [background_work, assist, end_cycle] {
-    @work_done() == (old self).work_done()
-  }
+  claim every pub method except [
+    background_work,
+    background_work_in,
+    assist,
+    assist_in,
+    end_cycle,
+  ] { @work_done() == (old self).work_done() }
 
-  claim every pub method except [background_work, end_cycle] {
+  claim every pub method except [background_work, background_work_in, end_cycle] {
     @background_done() == (old self).background_done() and @late_work() == (old self).late_work()
   }
 
@@ -675,6 +681,18 @@ pub fn Pacer.assist(edit self, producer: Producer, work: Work) -> ignorable Work
   spare = @books.pay(producer, work)
   @books.earn(spare)
   @books.owed_by(producer)
+}
+
+// Like `background_work`, but only for the cycle with this number. It's a method of its own, since
+// a shared pacer's callers can't leave out a parameter that has a default.
+pub fn Pacer.background_work_in(edit self, _cycle: Int, work: Work) fails BadReport {
+  @background_work(work)
+}
+
+// Like `assist`, but only for the cycle with this number.
+pub fn Pacer.assist_in(edit self, _cycle: Int, producer: Producer, work: Work) -> ignorable Work
+    fails BadReport {
+  @assist(producer, work)
 }
 
 // Reports that the cycle has ended, and the space that this freed. All debts are forgiven. Waiting

@@ -384,6 +384,7 @@ test "failures say what was wrong" {
   expect BadReport.all.map(report => "{report}") == [
     "no cleanup cycle is running",
     "a cleanup cycle is running already",
+    "the work is for another cycle than the one that's running",
     "more space was freed than was in use",
     "the work of one cycle doesn't fit in an Int",
     "the producer is waiting for space already",

@@ -257,6 +257,29 @@ fn clean() -> Int {
   0
 }
 
+test "on a shared pacer, a late report doesn't pay for the next cycle" {
+  (ann, bob) = (1, 2)
+  with Pacing = Pacer(Settings { limit: 1000, worst_work: 1000, expected_work: 200, used: 500 }) {
+    expect Pacing.cycle_number() == 0
+    Pacing.start_cycle()
+    expect Pacing.consume(ann, 490) == 920
+    Pacing.background_work_in(1, 200)
+    Pacing.end_cycle(:completed, freed: 100)
+    expect Pacing.cycle_number() == 1
+    expect Pacing.assist_in(each(1, 2), ann, 920) fails :no_cycle
+
+    Pacing.start_cycle()
+    expect Pacing.assist_in(1, ann, 920) fails :wrong_cycle
+    for cycle in [1, 3] {
+      expect Pacing.background_work_in(cycle, 50) fails :wrong_cycle
+    }
+
+    expect Pacing.credit() == 0 and Pacing.work_done() == 0
+    expect Pacing.consume(bob, 110) == 1000
+    expect Pacing.assist_in(2, bob, 100) == 900 and Pacing.assist(bob, 100) == 800
+  }
+}
+
 data Tally { held: Int = 0, started: Int = 0, ended: Int = 0 }
 
 test "workers that race to start and end cycles each get a true answer" {
