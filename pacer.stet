@@ -685,13 +685,27 @@ pub fn Pacer.assist(edit self, producer: Producer, work: Work) -> ignorable Work
 
 // Like `background_work`, but only for the cycle with this number. It's a method of its own, since
 // a shared pacer's callers can't leave out a parameter that has a default.
-pub fn Pacer.background_work_in(edit self, _cycle: Int, work: Work) fails BadReport {
+pub fn Pacer.background_work_in(edit self, cycle: Int, work: Work) fails BadReport {
+  claim succeeds == (cycle == @cycle_number() and (old self).accepts(work))
+  claim if succeeds { @has_counted(old self, work) } else { identical(self, old self) }
+  claim if succeeds { @background_done() == (old self).background_done() + work }
+  claim @late_work() - (old self).late_work() == (old self).totals().owed - @totals().owed
+  claim @books.has_paid_in_order(old @books, helper: none)
+
   @background_work(work)
 }
 
 // Like `assist`, but only for the cycle with this number.
-pub fn Pacer.assist_in(edit self, _cycle: Int, producer: Producer, work: Work) -> ignorable Work
+pub fn Pacer.assist_in(edit self, cycle: Int, producer: Producer, work: Work) -> ignorable Work
     fails BadReport {
+  claim succeeds == (cycle == @cycle_number() and (old self).accepts(work))
+  claim if succeeds { @has_counted(old self, work) } else { identical(self, old self) }
+  claim if succeeds {
+    result == @owed_by(producer) and result == max((old self).owed_by(producer) - work, 0)
+  }
+
+  claim @books.has_paid_in_order(old @books, helper: producer)
+
   @assist(producer, work)
 }
 

@@ -5,6 +5,7 @@ import pacer { Answer, BadReport, Outcome, OverLimit, Pacer, ReservePercent, Set
 import random
 
 type Who = Int where 0 <= it <= 2
+type Age = Int where -1 <= it <= 2  // How many cycles before the latest a report is for.
 type Limit = Int where 0 <= it <= 6000
 
 type Step =
@@ -13,6 +14,8 @@ type Step =
   | start
   | background(u8)
   | assist(Who, u8)
+  | background_in(Age, u8)
+  | assist_in(Age, Who, u8)
   | end(Outcome, u8)
   | ask(Who, u8)
   | withdraw(Who)
@@ -144,6 +147,8 @@ fn Model.respond(edit self, step: Step) -> Response {
       for _ in own..work { @paid += cycle.spend_unit() }
       return :owes(cycle.debts[who])
     }
+    :background_in(age, work) => return @respond_if_current(age, :background(work))
+    :assist_in(age, who, work) => return @respond_if_current(age, :assist(who, work))
     :end(outcome, freed) => {
       cycle = @cycle else return :rejected(:no_cycle)
       if freed > @used { return :rejected(:freed_more_than_used) }
@@ -171,6 +176,10 @@ fn Model.respond(edit self, step: Step) -> Response {
   }
 
   :done
+}
+
+fn Model.respond_if_current(edit self, age: Age, report: Step) -> Response {
+  if age == 0 or @cycle is none { @respond(report) } else { :rejected(:wrong_cycle) }
 }
 
 fn Model.change_limit(edit self, limit: Int) -> Response {
@@ -307,6 +316,9 @@ fn call(edit pacing: Pacer, step: Step) -> Response {
       :start => pacing.start_cycle()
       :background(work) => pacing.background_work(work)
       :assist(who, work) => return :owes(pacing.assist(who, work))
+      :background_in(age, work) => pacing.background_work_in(pacing.cycle_number() - age, work)
+      :assist_in(age, who, work) =>
+        return :owes(pacing.assist_in(pacing.cycle_number() - age, who, work))
       :end(outcome, freed) => pacing.end_cycle(outcome, freed)
       :ask(who, amount) => return match pacing.ask(who, amount) {
         :owes(work) => :owes(work)
@@ -408,13 +420,16 @@ fn any_step_with_line(edit rng: random.Rng) -> Step {
 fn any_step(edit rng: random.Rng) -> Step {
   who = rng.below(3)
   amount = u8(rng.below([3, 30, 256][rng.below(3)]))
-  match rng.below(16) {
+  age = [0, 0, 0, 1, 2, -1][rng.below(6)]
+  match rng.below(18) {
     0..=5 => :consume(who, amount)
     6 | 7 => :release(amount)
     8 | 9 => :start
     10 | 11 => :background(amount)
     12 | 13 => :assist(who, amount)
-    14 => :end(:completed, amount)
+    14 => :background_in(age, amount)
+    15 => :assist_in(age, who, amount)
+    16 => :end(:completed, amount)
     else => :end(if who == 0 { :abandoned } else { :completed }, amount)
   }
 }

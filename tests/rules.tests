@@ -280,6 +280,45 @@ test "on a shared pacer, a late report doesn't pay for the next cycle" {
   }
 }
 
+test "while workers race to turn cycles over, a cycle counts only the work that names it" {
+  simulate(only: [], () => {
+    with Pacing = Pacer(Settings { limit: 1000, worst_work: 1000 }) {
+      Pacing.start_cycle()
+      named = cores.map([0, 1, 2], who => if who == 0 { turn_over() } else { report(who) })
+      expect Pacing.cycle_number() == 3
+      expect Pacing.work_done() == 10 * named.sum(cycles => cycles.count(cycle => cycle == 3))
+    }
+  })
+}
+
+// Each of these returns the cycles that its reports named, if they were accepted.
+fn turn_over() -> List<Int> {
+  for _ in 0..2 {
+    Pacing.end_cycle(:completed, freed: 0)
+    Pacing.start_cycle()
+  }
+
+  []
+}
+
+fn report(who: Int) -> List<Int> {
+  var named = List<Int>()
+  for _ in 0..3 {
+    cycle = Pacing.cycle_number()
+    {
+      if who == 1 {
+        Pacing.background_work_in(cycle, 10)
+      } else {
+        _ = Pacing.assist_in(cycle, who, 10)
+      }
+
+      named.push(cycle)
+    } catch :wrong_cycle | :no_cycle {}
+  }
+
+  named
+}
+
 data Tally { held: Int = 0, started: Int = 0, ended: Int = 0 }
 
 test "workers that race to start and end cycles each get a true answer" {
