@@ -34,6 +34,7 @@ None.
     leaves debts and credit as they are.
 15. Changing the limit to what it already is changes nothing.
 16. A limit no lower than the space in use is always accepted.
+17. Work that names one cycle never counts in another.
 
 ## Other rules
 - The user gives the bound on a cycle's work, `worst_work`. A cycle that takes more may meet the limit.
@@ -75,9 +76,9 @@ None.
   reaches the front as the cycle ends.
 - The trigger keeps no lasting room for the largest request. Easy cycles move it back, so requests
   larger than the reserve can be refused now and then.
-- In judging whether the background fell behind, work reported to `assist` counts on neither side,
-  and a charge that credit covers never stood as a debt. The quarter that the trigger then moves by
-  is rounded up, and isn't added to any other move.
+- In judging whether the background fell behind, producers' work counts on neither side, and a
+  charge that credit covers never stood as a debt. The quarter that the trigger then moves by is
+  rounded up, and isn't added to any other move.
 - The room that the background needed is judged by all that producers consumed during the cycle,
   even space that was released and consumed again.
 - An abandoned cycle can only raise the expected work and move the trigger earlier.

@@ -43,6 +43,7 @@ builds it.
 | `cycle_number()` | Returns the number of the latest cycle to start. They're numbered from 1, so it's 0 at first. |
 | `background_work(work)` | Reports background work. It pays debts first, and the rest is credit. |
 | `assist(producer, work)` | Reports a producer's work, and returns what it still owes. |
+| `background_work_in(cycle, work)`, `assist_in(cycle, producer, work)` | The same two reports, for the cycle with that number. If another is running, they fail with `:wrong_cycle`. |
 | `end_cycle(outcome, freed)` | Reports that the cycle was `:completed` or `:abandoned`, and forgives all debts. |
 | `release(freed)` | Reports space that was freed at any other time. Don't count it again in `end_cycle`. |
 | `change_limit(limit)` | Changes the hard limit at once, and keeps what the pacer has learned. |
@@ -51,7 +52,12 @@ builds it.
 
 A producer that owes work should do it, or wait until `owed_by` is 0, before it consumes more. A
 report that makes no sense, such as work outside a cycle, fails with `BadReport` and changes
-nothing, so collect every worker's report before you end a cycle.
+nothing.
+
+A report that names no cycle counts in whichever is running, so **a late one becomes credit in the
+next cycle,** which can then run out of space with its work undone. Either collect every worker's
+report before you end a cycle, or name the cycle. Read `cycle_number()` before the worker takes up
+its work, and not when it reports. Drop a report that fails with `:wrong_cycle` or `:no_cycle`.
 
 To share a pacer between tasks or cores, declare `locked port Pacing = Pacer`, and call
 `Pacing.consume(…)` and the rest inside `with Pacing = Pacer(settings) { … }`. A port has no
@@ -180,7 +186,7 @@ could do that work alone with a quarter to spare. It believes bad news at once, 
 If a refused request had to wait for the cycle, or one was left at the front of the line while it ran,
 the trigger moves earlier by at least its size. Requests further back don't count.
 
-The background *fell behind* in a cycle if more than half of the work reported to `background_work`
+The background *fell behind* in a cycle if more than half of the work reported as the background's
 paid debts that already stood. After such a cycle, completed or abandoned, the trigger moves earlier
 by at least a quarter of its distance from the goal, or to 0. Where several of these rules move it,
 the one that moves it furthest wins.
@@ -193,6 +199,8 @@ These hold for any settings and any series of calls, one at a time.
   once or by a grant. Only a cycle's end forgives, and it forgives just what was owed.
 - No producer owes anything while there's credit.
 - Producers owe, in all, exactly as much as the cycle's work is behind its charges.
+- Cycles are numbered from 1 as they start. Work that names a cycle counts only while that one is
+  running, and otherwise changes nothing.
 - Spare work pays debtors in turn, each with one place in their queue. A new debtor joins at the back,
   and so does the one at the front if it runs up more debt. Any other keeps its place, even if it
   pays in full and then owes again. So a newer debt can be paid before an older one.
@@ -261,8 +269,8 @@ These hold for any settings and any series of calls, one at a time.
 - Apart from a change of limit, which moves the trigger with the goal, only `end_cycle` changes the
   trigger and the expected work. It does so exactly as NOTES.md says, from the outcome, the work, the
   debts that the background paid, the consumption and the requests that were held up. No work that's
-  reported to `assist` counts as background work. The moves below are from where the trigger stood
-  just before that call.
+  reported as a producer's counts as background work. The moves below are from where the trigger
+  stood just before that call.
 - If a refused request no larger than the limit had to wait for the cycle, or a request was left at
   the front of the line while it ran, the trigger moves earlier by at least its size, or else to 0.
 - If the background fell behind, the trigger moves earlier by at least a quarter of its distance from

@@ -692,6 +692,7 @@ pub fn Pacer.background_work_in(edit self, cycle: Int, work: Work) fails BadRepo
   claim @late_work() - (old self).late_work() == (old self).totals().owed - @totals().owed
   claim @books.has_paid_in_order(old @books, helper: none)
 
+  @check_cycle(cycle)
   @background_work(work)
 }
 
@@ -706,7 +707,13 @@ pub fn Pacer.assist_in(edit self, cycle: Int, producer: Producer, work: Work) ->
 
   claim @books.has_paid_in_order(old @books, helper: producer)
 
+  @check_cycle(cycle)
   @assist(producer, work)
+}
+
+fn Pacer.check_cycle(self, cycle: Int) fails BadReport {
+  if not @is_running() { fail :no_cycle }
+  if cycle != @cycles_started { fail :wrong_cycle }
 }
 
 // Reports that the cycle has ended, and the space that this freed. All debts are forgiven. Waiting
