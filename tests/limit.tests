@@ -6,6 +6,7 @@ import pacer { Answer, OverLimit, Pacer, Producer, Settings, Space }
 const ann = 1
 const bob = 2
 const cy = 3
+const di = 4
 
 // The goal is 900, and the trigger 450.
 const usual = Settings { limit: 1000, worst_work: 1000, expected_work: 200 }
@@ -83,10 +84,21 @@ test "a higher limit sets the prices before its grants are charged" {
   expect pacing.totals().charged == 150 and pacing.owed_by(ann) == 50
 }
 
-test "a higher limit leaves fixed prices and debts as they are" {
+test "a higher limit leaves debts as they are and spreads the prices, but a release doesn't" {
   var pacing = with_prices_fixed()
   pacing.change_limit(2000)
   expect pacing.owed_by(ann) == 50 and pacing.trigger() == 1350
+  expect pacing.consume(bob, 100) == 13
+  pacing.release(300)
+  expect pacing.consume(cy, 100) == 13
+}
+
+test "fixed prices stay if a higher limit is gone before anything is consumed" {
+  var pacing = with_prices_fixed()
+  pacing.change_limit(2000)
+  expect pacing.consume(bob, 0) == 0
+  expect pacing.consume(bob, 1401) fails OverLimit { .. }
+  pacing.change_limit(1000)
   expect pacing.consume(bob, 100) == 50
 }
 
@@ -184,6 +196,32 @@ test "fixed prices stay if the lost room comes back before anything is consumed"
   expect pacing.consume(bob, 2) fails OverLimit { .. }
   if each(false, true) { pacing.change_limit(1000) } else { pacing.release(400 - pacing.room()) }
   expect pacing.consume(bob, 100) == 50
+}
+
+test "prices come back down after a dip in the limit, and nothing is refunded" {
+  var pacing = with_prices_fixed()
+  pacing.change_limit(602)
+  expect pacing.consume(bob, 1) == 150
+  pacing.change_limit(1000)
+  expect pacing.consume(cy, 1) == 0 and pacing.consume(cy, 298) == 0
+  expect pacing.consume(di, 10) == 80 and pacing.owed_by(bob) == 150
+}
+
+test "a cycle that starts during a dip doesn't keep the dip's prices" {
+  var pacing = with_used(300)
+  pacing.change_limit(320)
+  pacing.start_cycle()
+  expect pacing.consume(ann, 1) == 20
+  pacing.change_limit(1000)
+  expect pacing.consume(bob, 19) == 6
+}
+
+test "a higher limit spreads the reserve's work too" {
+  var pacing = with_used(500)
+  pacing.start_cycle()
+  expect pacing.consume(ann, 450) == 600
+  pacing.change_limit(1020)
+  expect pacing.consume(bob, 10) == 58
 }
 
 test "a grant under a lower limit is charged as consuming would be" {
