@@ -297,6 +297,33 @@ test "however the limit moves, the worst case is owed when space runs out, and l
   expect pacing.totals().owed <= worst + 2 * (turns.size + 1)
 }
 
+type Portion = Int where 0 <= it <= 1000
+
+// The limit is set to leave this share of the usual room, and a producer takes this share of that.
+data Dip { room: Portion, bite: Portion }
+
+test "once the limit is back, no space costs more than if it had never dipped" (
+  used: Portion,
+  room_at_start: Portion,
+  dips: List<Dip>,
+  bite: Portion,
+) {
+  var steady = with_used(used), dipped = with_used(used)
+  dipped.change_limit(used + steady.room() * room_at_start / 1000)
+  steady.start_cycle()
+  dipped.start_cycle()
+  for dip in dips {
+    dipped.change_limit(dipped.used + steady.room() * dip.room / 1000)
+    amount = dipped.room() * dip.bite / 1000
+    _ = steady.consume(ann, amount)
+    _ = dipped.consume(ann, amount)
+  }
+
+  dipped.change_limit(1000)
+  amount = steady.room() * bite / 1000
+  expect dipped.consume(bob, amount) <= steady.consume(bob, amount)
+}
+
 test "a cycle doesn't charge more for having its limit lowered very often" {
   count = 300_000
   var pacing = Pacer(Settings { ..usual, limit: 2 * count })

@@ -40,6 +40,8 @@ type Band { from: Int, size: Int, work: Int }
 type Cycle {
   // Who took each unit of space, in order.
   takers: List<Who> = [],
+  // The space that was in use when the first of them came.
+  first_used: Int = 0,
   // The runway and the reserve, once a consumption has set the prices.
   bands: List<Band> = [],
   held_up: List<Int> = [],
@@ -224,25 +226,41 @@ fn Model.consume(edit self, who: Who, amount: Int) -> Response {
   :owes(cycle.debts[who])
 }
 
-// Prices are set by the first consumption, and by any that finds less room than they cover.
+// Prices are set by the first consumption, by any that finds less room than they cover, and by any
+// that finds they cover less than they would if the cycle had started under this limit.
 fn Model.set_prices(self, edit cycle: Cycle, room: Int) {
   now = cycle.takers.size
-  var runway = max(room - (@limit - @goal), 1)
-  while runway < @goal - @trigger and 2 * runway < room { runway += 1 }
-
+  if now == 0 { cycle.first_used = @limit - room }
+  var space = room, runway = @first_runway(room)
   var works = [@expected, max(@worst, 2 * @expected) - @expected]
   if cycle.bands is [first, second] {
-    if first.left(now) + second.left(now) <= room { return }
-    while runway > first.left(now) { runway -= 1 }
-    while room - runway > second.left(now) { runway += 1 }
+    if first.left(now) + second.left(now) > room {
+      while runway > first.left(now) { runway -= 1 }
+      while space - runway > second.left(now) { runway += 1 }
+    } else {
+      first_room = @limit - cycle.first_used
+      space = first_room - now
+      if first.left(now) + second.left(now) >= space { return }
+      runway = max(@first_runway(first_room) - now, 0)
+      while runway < first.left(now) { runway += 1 }
+      while space - runway < second.left(now) { runway -= 1 }
+    }
+
     for at, band in cycle.bands { works[at] = band.work * band.left(now) / max(band.size, 1) }
   }
 
-  if runway == room { works = [works.sum(), 0] }
+  if runway == space { works = [works.sum(), 0] }
   cycle.bands = [
     Band { from: now, size: runway, work: works[0] },
-    Band { from: now + runway, size: room - runway, work: works[1] },
+    Band { from: now + runway, size: space - runway, work: works[1] },
   ]
+}
+
+// The runway of a cycle that starts with this much room.
+fn Model.first_runway(self, room: Int) -> Int {
+  var runway = max(room - (@limit - @goal), 1)
+  while runway < @goal - @trigger and 2 * runway < room { runway += 1 }
+  runway
 }
 
 fn Band.left(self, now: Int) -> Int { (@from + @size - now).clamp(0, @size) }
