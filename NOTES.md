@@ -51,15 +51,21 @@ None.
   that a producer does beyond its own debt is spare work too.
 - Debt never causes a refusal. Only the limit does.
 - Prices are fixed by a cycle's first consumption. A grant is one, and a refused request, a waiting
-  request or a request for nothing isn't. Once a cycle has consumed all the room that it had then,
-  its worst case has been charged, and released space is free.
-- Only a lower limit can unfix prices. If a consumption finds less room than they still cover, the
-  rest of the runway and of the reserve are first squeezed into that room, each with the work that it
-  has left. The reserve is what a cycle starting then would have, except that neither stretch grows.
-  From then on that's the cycle's reserve, the new prices are fixed, and rounding starts afresh. Room
-  that comes back before that consumption is as good as never lost.
+  request or a request for nothing isn't. Once a cycle has consumed all the space that they cover,
+  its worst case has been charged, and any more space is free.
+- Only a change of limit can unfix prices, and they only follow it at the next consumption. So a limit
+  that comes and goes between two consumptions changes no price.
+- If a consumption finds less room than the prices still cover, they're first squeezed into that room.
+  The reserve is what a cycle starting then would have, except that neither stretch grows.
+- If it finds that they cover less than the cycle would have left, had it started under the limit and
+  trigger now in force, they're first spread over that space. That's the limit, less what was in use
+  before the first consumption and all that has been consumed since, so later releases add nothing.
+  It's divided into runway and reserve as it would be in that cycle, except that neither shrinks.
+- After a squeeze or a spread, the runway and the reserve each have the work that they had left, and
+  nothing is refunded. From then on that's the cycle's reserve, the new prices are fixed, and rounding
+  starts afresh.
 - A cycle that has consumed nothing is priced as if it had started under the limit in force.
-- Room that a higher limit adds counts as released space does: for prices, grants and refusals.
+- Room that a higher limit adds counts as released space does for grants and refusals.
 - The first trigger is half the goal, and no trigger is later than 95% of it. After a cycle in which
   producers consumed space and did all the work, the trigger is 0.
 - A change of limit works the goal out again. The trigger keeps its distance from the goal, but stays

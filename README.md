@@ -146,14 +146,20 @@ Call `change_limit` whenever your quota changes, even during a cycle or on a sha
   from the goal, but stays between 0 and 95% of it. If that alters the distance, the old one is
   forgotten.
 - **`worst_work`** stays as it is, so give one that's enough for the highest limit you'll set.
-- **Room that's gained** counts as released space does, so look for answers afterward.
+- **Room that's gained** goes to waiting requests as released space does, so look for answers afterward.
 - **Waiting requests** keep their places, even one that's now over the limit. An earlier refusal is
   judged by the limit that it was made under.
 - **Prices.** A cycle that has consumed nothing is priced as if it had started under the new limit.
-  Any other keeps its prices, unless a consumption finds less room than they cover. Then the work
-  that's left is squeezed into that room, so that the cycle still finishes in time. So **a lower limit
-  can make the rest of a cycle's space dearer,** and a single unit of room bears all of that work.
-  The new prices stay even if the limit rises again. Each squeeze starts the rounding afresh.
+  In any other, they follow the limit at the next consumption, so a limit that comes and goes before
+  then changes none.
+  - If there's less room than they cover, the work that's left is *squeezed* into that room, so that
+    the cycle still finishes in time. So **a lower limit can make space dearer,** and a single unit of
+    room bears all of that work.
+  - If they cover less than the cycle would have left, had it started under the limit and trigger now
+    in force, the work that's left is *spread* over that space. So space gets cheaper again after a dip.
+    Space that was released after the first consumption isn't counted.
+  - Nothing is refunded, so **what's consumed during a dip is paid for at the dip's prices.** Each
+    squeeze or spread starts the rounding afresh.
 
 A limit below the space in use is a bad report, `:limit_below_used`, and leaves the old limit in
 force. Any other is accepted. So **if your quota falls below the space in use, set the limit to
@@ -175,7 +181,7 @@ room, that unit is charged the whole worst case.
 
 Until something has been consumed in a cycle, each `release` sets its prices again, to what they'd be
 had it started with the room that there now is. From the first unit consumed, they're fixed, unless
-the limit falls. So **a cycle that consumes its last scraps of room before any release still charges
+the limit moves. So **a cycle that consumes its last scraps of room before any release still charges
 the worst case for them,** and the space that's released afterward is free.
 
 A producer's total at each of those two prices is rounded up to a whole unit. So choose a small unit
@@ -211,10 +217,10 @@ These hold for any settings and any series of calls, one at a time.
   has the whole reserve, unless the goal is 0.
 - Space that's released before a cycle's first consumption is priced as if it had been free from the
   start. Apart from its grants, the release leaves credit, work done and held-up requests alone.
-- From the first unit consumed, no call changes the prices, unless a lower limit has taken room that
-  they cover.
-- At each price, a producer is charged in proportion to its own total, rounded up. Each squeeze
-  starts that total again, so a limit that keeps falling can round up every consumption.
+- From the first unit consumed, no call changes the prices, unless the limit has moved. So a release
+  never spreads them.
+- At each price, a producer is charged in proportion to its own total, rounded up. Each squeeze or
+  spread starts that total again, so a limit that keeps moving can round up every consumption.
 - One producer's consumption never changes another's debt.
 
 **The line for space**
@@ -240,8 +246,9 @@ These hold for any settings and any series of calls, one at a time.
 - The goal and the trigger move as described above. Waiting requests keep their places, unless they're
   granted. A change forgets a refusal only if it makes room for it, and never makes one count.
 - A cycle that has consumed nothing is priced for the new limit, before any grant. In any other,
-  prices change only when a consumption finds less room than they cover. The work that's left is then
-  squeezed into that room, exactly as NOTES.md says.
+  prices change only when a consumption finds that they cover more than the room, or less than they
+  would had the cycle started under this limit. The work that's left is then squeezed or spread,
+  exactly as NOTES.md says, and nothing is refunded.
 
 **Finishing in time**
 - If the last of the space is consumed during a cycle, then at least the worst case has been done or
@@ -303,6 +310,7 @@ No arithmetic in the package overflows. While memory lasts, it has no panics but
 - That a request for half of the limit gets past seven small writers within two cycles.
 - That a compactor which keeps its working space has room for every copy.
 - Which `BadReport` a bad report gets, the numbers in an `OverLimit`, and their messages.
+- That once the limit is back after any dips, no space costs more than if it had never moved.
 - That a cycle whose limit moves charges no more than its worst case, apart from rounding.
 - Sharing a pacer between cores.
 - That calls stay quick with 300,000 producers, in debt or in line, or as many changes of limit in

@@ -76,6 +76,8 @@ BadReport is Shown {
 
 type Cycle {
   schedule: Schedule,
+  // The space in use before the first consumption. A release after that doesn't lower it.
+  first_used: Space,
   work: Work = 0,
   background_work: Work = 0,
   // The part of the background's work that paid debts, and so came too late to be credit.
@@ -158,13 +160,17 @@ pub port type Pacer {
     identical(@cycle?.schedule, (old @cycle)?.schedule) or @granted_since(old self) > 0
   }
 
-  // Only a change of limit can take room that prices counted on, and nothing else unfixes them.
+  // Only a change of limit can unfix prices.
   claim every pub method except [change_limit] {
-    if @has_lost_room() { (old self).has_lost_room() }
+    if @has_stale_prices() { (old self).has_stale_prices() }
   }
 
   claim every pub method except [change_limit] {
     if (old self).consumed_in_cycle() > 0 { @has_kept_prices(old self) }
+  }
+
+  claim every pub method except [end_cycle] {
+    if (old self).consumed_in_cycle() > 0 { @cycle?.first_used == (old @cycle)?.first_used }
   }
 
   claim every producer: Producer { @credit() == 0 or @owed_by(producer) == 0 }
@@ -206,6 +212,10 @@ pub port type Pacer {
 
   claim if @cycle is some(running) { @has_new_mess == (running.consumed > 0) }
   claim if @cycle is some(running) { (running.consumed > 0) == (running.schedule.consumed() > 0) }
+
+  // The space that a higher limit spreads prices over is never more than the room.
+  claim if @cycle is some(running) { @used <= running.first_used + running.consumed }
+  claim if @cycle is some(running) and running.consumed == 0 { running.first_used == @used }
 
   // Until a cycle has consumed something, it's priced for all the room that there is, however that
   // came to be free.
@@ -311,7 +321,8 @@ pub fn Pacer.consume(edit self, producer: Producer, amount: Space) -> Work fails
     now.schedule.has_recorded((old self).prices(before), producer, amount)
   }
 
-  claim if succeeds and amount > 0 { not @has_lost_room() }
+  claim if succeeds and amount > 0 { not @has_stale_prices() }
+  claim @cycle?.first_used == (old @cycle)?.first_used
 
   // Cleanup is called for by reaching the trigger, or by a refusal that it could lift.
   claim if succeeds and amount > 0 and @used >= @trigger() { @is_running() or @should_start() }
@@ -359,16 +370,26 @@ pub fn Pacer.consume(edit self, producer: Producer, amount: Space) -> Work fails
   if amount > 0 { @has_new_mess = true }
   edit running = @cycle else return 0
 
-  // A lower limit may have taken room that the prices counted on. They only rise now, so that room
-  // which came back in the meantime costs nobody anything.
-  if running.schedule.left() > room and amount > 0 {
-    running.schedule.squeeze(room, @forecast.runway, @limit - @forecast.goal)
-  }
+  // Prices only follow the limit now, so that one which came and went in the meantime changes none.
+  if amount > 0 { running.follow_limit(@forecast, @limit, room) }
 
   running.consumed = running.consumed.saturating_add(amount)
   @books.charge(producer, running.schedule.consume(producer, amount))
   proof schedule.covers_the_worst(running.schedule)
   @books.owed_by(producer)
+}
+
+// A lower limit may have taken room that the prices counted on, and under a higher one the cycle
+// would have had more space to price.
+fn Cycle.follow_limit(edit self, forecast: Forecast, limit: Space, room: Space) {
+  require room > 0 and forecast.goal <= limit
+
+  first_room = max(limit - @first_used, 0)
+  if @schedule.left() > room {
+    @schedule.squeeze(room, forecast.runway, limit - forecast.goal)
+  } else if @schedule.left() < first_room - @consumed {
+    @schedule.spread(first_room, @consumed, forecast.runway, limit - forecast.goal)
+  }
 }
 
 // Like `consume`, but a request that doesn't fit, or that would pass another, waits in line. One
@@ -521,7 +542,7 @@ fn Pacer.free(edit self, freed: Space) fails BadReport {
   claim if fails { identical(self, old self) }
   claim if (old self).consumed_in_cycle() > 0 { identical(@cycle, old @cycle) }
   claim if @cycle is some(now) and old @cycle is some(before) {
-    identical(now, Cycle { ..before, schedule: now.schedule })
+    identical(now, Cycle { ..before, schedule: now.schedule, first_used: now.first_used })
   }
 
   if freed > @used { fail :freed_more_than_used }
@@ -531,8 +552,8 @@ fn Pacer.free(edit self, freed: Space) fails BadReport {
 }
 
 // Changes the hard limit at once, and keeps what the pacer has learned. The goal follows the limit,
-// and the trigger follows the goal. Room that's gained counts as released space does, so waiting
-// requests may be granted.
+// and the trigger follows the goal. Waiting requests may be granted the room that's gained. Prices
+// that a consumption has fixed follow the limit at the next one.
 //
 // The limit can't be below the space in use. If it leaves a running cycle no room, that cycle asks
 // for nothing more until there's room again and it's consumed.
@@ -555,7 +576,7 @@ pub fn Pacer.change_limit(edit self, limit: Space) fails BadReport {
   claim @line.on_notice == if @granted_since(old self) > 0 { 0 } else { old @line.on_notice }
   claim @has_charged_for_grants(old self)
 
-  // The prices are set before any grant. Fixed ones stay, if there's still room for them.
+  // The prices are set before any grant. Fixed ones stay, if they still suit the limit.
   claim if succeeds and not has_consumed { @is_priced_for(room) }
   claim if succeeds { @has_kept_prices_that_fit(old self, room) }
   claim if has_consumed and @granted_since(old self) == 0 {
@@ -582,7 +603,7 @@ fn Pacer.set_limit(edit self, limit: Space) {
 
   claim if (old self).consumed_in_cycle() > 0 { identical(@cycle, old @cycle) }
   claim if @cycle is some(now) and old @cycle is some(before) {
-    identical(now, Cycle { ..before, schedule: now.schedule })
+    identical(now, Cycle { ..before, schedule: now.schedule, first_used: now.first_used })
   }
 
   if @refused <= limit - @used { @refused = 0 }
@@ -598,7 +619,9 @@ fn Cycle.price_again(edit self, forecast: Forecast, limit: Space, used: Space) {
   claim if (old @schedule).consumed() == 0 { @schedule.charged() == (old @schedule).charged() }
 
   proof schedule.nothing_is_charged_at_first(@schedule)
-  if @consumed == 0 { @schedule = schedule_for(forecast, limit, used) }
+  if @consumed > 0 { return }
+  @schedule = schedule_for(forecast, limit, used)
+  @first_used = used
 }
 
 // Whether it's time to start a cycle.
@@ -635,7 +658,12 @@ pub fn Pacer.start_cycle(edit self) fails BadReport {
 
   if @is_running() { fail :cycle_running }
   @cycles_started = @cycles_started.checked_add(1) else panic("it takes 2^63 cycles to fill an Int")
-  @cycle = Cycle { schedule: schedule_for(@forecast, @limit, @used), held_up: @refused }
+  @cycle = Cycle {
+    schedule: schedule_for(@forecast, @limit, @used),
+    first_used: @used,
+    held_up: @refused,
+  }
+
   @has_new_mess = false
   @refused = 0
   @line.give_notice()
@@ -871,14 +899,21 @@ spec fn Pacer.cost(self, producer: Producer, amount: Space) -> Int {
   if @cycle is some(running) { @prices(running).cost(producer, amount) } else { 0 }
 }
 
-// What the next consumption would pay. That's the cycle's own schedule, unless it has lost room.
+// What the next consumption would pay. That's the cycle's own schedule, unless it's stale.
 spec fn Pacer.prices(self, running: Cycle) -> Schedule {
-  running.schedule.fitted_to(@room(), @goal() - @trigger(), @limit - @goal())
+  first_room = max(@limit - running.first_used, 0)
+  runway = @goal() - @trigger()
+  running.schedule.fitted_to(@room(), first_room, running.consumed, runway, @limit - @goal())
 }
 
-// The cycle's fixed prices cover more room than there is.
-spec fn Pacer.has_lost_room(self) -> Bool {
-  @cycle is some(running) and running.consumed > 0 and running.schedule.left() > @room()
+spec fn Pacer.has_stale_prices(self) -> Bool {
+  @cycle is some(running) and running.consumed > 0 and not running.suits(@limit, @room())
+}
+
+// The prices cover no more than the room, and no less than they would if the cycle had started
+// under this limit.
+spec fn Cycle.suits(self, limit: Space, room: Int) -> Bool {
+  limit - @first_used - @consumed <= @schedule.left() <= room
 }
 
 spec fn Pacer.goal(self) -> Space { @forecast.goal }
@@ -926,15 +961,15 @@ spec fn Pacer.has_prices_of(self, before: Pacer) -> Bool {
 }
 
 spec fn Pacer.has_kept_prices(self, before: Pacer) -> Bool {
-  before.has_lost_room() or (@has_prices_of(before) and not @has_lost_room())
+  before.has_stale_prices() or (@has_prices_of(before) and not @has_stale_prices())
 }
 
-// The same for a call that leaves this much room before its grants, even if some had been lost.
+// The same for a call that leaves this much room before its grants, even if they had been stale.
 spec fn Pacer.has_kept_prices_that_fit(self, before: Pacer, room: Int) -> Bool {
   then = before.cycle else return true
   then.consumed == 0
-    or then.schedule.left() > room
-    or (@has_prices_of(before) and not @has_lost_room())
+    or not then.suits(@limit, room)
+    or (@has_prices_of(before) and not @has_stale_prices())
 }
 
 // What `consume` would leave. This is code, since a spec can't edit, but only claims call it.
@@ -986,6 +1021,7 @@ spec fn Pacer.has_only_granted(self, before: Pacer) -> Bool {
     and @is_running() == before.is_running()
     and @cycle_number() == before.cycle_number()
     and @has_kept_prices(before)
+    and @cycle?.first_used == before.cycle?.first_used
     and @work_done() == before.work_done()
     and @background_done() == before.background_done()
     and @late_work() == before.late_work()

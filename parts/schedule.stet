@@ -62,7 +62,8 @@ fn price(taken: Space, space: Space, work: Work) -> Work {
   work.mul_div(taken, space, :ceiling) else never
 }
 
-// What was consumed before the last squeeze, its share of the work, and what it was charged.
+// What was consumed before the last squeeze or spread, its share of the work, and what it was
+// charged.
 spec data Past { consumed: Int = 0, work: Int = 0, charged: Int = 0 }
 
 pub type Schedule { runway: Stretch, reserve: Stretch, past: ProofOnly<Past> = proof_only(Past {}) }
@@ -110,30 +111,56 @@ fn reserve_within(room: Space, planned_runway: Space, reserve: Space) -> Space {
 // The space that still has a price.
 pub fn Schedule.left(self) -> Space { @runway.left() + @reserve.left() }
 
-// Spreads the work that's left over less room than it was priced for. The room is divided as it
+// Squeezes the work that's left into less room than it was priced for. The room is divided as it
 // would be for a new schedule, except that neither stretch grows, since that would put work off.
 pub fn Schedule.squeeze(edit self, room: Space, planned_runway: Space, reserve: Space) {
   require 0 < room < @left()
 
   claim @is_squeezed_from(old self, room, planned_runway, reserve)
-  claim @left() == room and @work() == (old self).work()
-  claim @consumed() == (old self).consumed() and @charged() == (old self).charged()
+  claim @left() == room and @has_carried_over(old self)
   claim @runway.left() <= (old @runway).left() and @reserve.left() <= (old @reserve).left()
-  claim every producer: Producer {
-    @most_charged_to(producer) >= (old self).most_charged_to(producer)
-  }
+
+  usual = reserve_within(room, planned_runway, reserve)
+  @divide_again(room, held_back: usual.clamp(room - @runway.left(), @reserve.left()))
+}
+
+// Spreads the work that's left over the space that a new schedule for `first_room` would have left
+// after `consumed`. That's divided as it would be there, except that neither stretch shrinks.
+pub fn Schedule.spread(
+  edit self,
+  first_room: Space,
+  consumed: Space,
+  planned_runway: Space,
+  reserve: Space,
+) {
+  require @left() < first_room - consumed
+
+  claim @is_spread_from(old self, first_room, consumed, planned_runway, reserve)
+  claim @left() == first_room - consumed and @has_carried_over(old self)
+  claim @runway.left() >= (old @runway).left() and @reserve.left() >= (old @reserve).left()
+
+  space = first_room - consumed
+  usual = reserve_within(first_room, planned_runway, reserve)
+  @divide_again(space, held_back: usual.clamp(@reserve.left(), space - @runway.left()))
+}
+
+// Puts the work that each stretch has left on new space, and so starts the rounding afresh.
+fn Schedule.divide_again(edit self, space: Space, held_back: Space) {
+  require space > 0 and held_back <= space
+  require held_back < space or @runway.left() == 0
+
+  claim @reserve.space == held_back and @left() == space
+  claim @has_work_left_by(old self) and @has_carried_over(old self)
 
   proof nothing_is_charged_at_first(self)
   proof charges_cover_the_work_spent(@runway)
   proof charges_cover_the_work_spent(@reserve)
   spec spent = @past.work + @runway.work_spent() + @reserve.work_spent()
 
-  usual = reserve_within(room, planned_runway, reserve)
-  held_back = usual.clamp(room - @runway.left(), @reserve.left())
   work = @runway.work_left() + @reserve.work_left()
   reserve_work = if held_back == 0 { 0 } else { @reserve.work_left() }
   self = Schedule {
-    runway: Stretch { space: room - held_back, work: work - reserve_work },
+    runway: Stretch { space: space - held_back, work: work - reserve_work },
     reserve: Stretch { space: held_back, work: reserve_work },
     past: proof_only(Past { consumed: @consumed(), work: spent, charged: @charged() }),
   }
@@ -222,8 +249,7 @@ pub spec fn Schedule.spreads(
     and @reserve.work == worst - @runway.work
 }
 
-// The reserve is a new schedule's, as far as neither stretch grows. Each keeps the work that it had
-// left, unless there's no room for a reserve.
+// The reserve is a new schedule's, as far as neither stretch grows.
 spec fn Schedule.is_squeezed_from(
   self,
   before: Schedule,
@@ -232,19 +258,65 @@ spec fn Schedule.is_squeezed_from(
   reserve: Int,
 ) -> Bool {
   usual = min(reserve, max(room / 2, room - max(planned_runway, 1)))
-  runway_work = before.runway.work - before.runway.work_spent()
-  reserve_work = before.reserve.work - before.reserve.work_spent()
   @reserve.space == min(max(usual, room - before.runway.left()), before.reserve.left())
     and @runway.space == room - @reserve.space
+    and @has_work_left_by(before)
+}
+
+// The runway is what a new schedule's would have left, as far as neither stretch shrinks.
+spec fn Schedule.is_spread_from(
+  self,
+  before: Schedule,
+  first_room: Int,
+  consumed: Int,
+  planned_runway: Int,
+  reserve: Int,
+) -> Bool {
+  space = first_room - consumed
+  first_reserve = min(reserve, max(first_room / 2, first_room - max(planned_runway, 1)))
+  usual = max(first_room - first_reserve - consumed, 0)
+  @runway.space == min(max(usual, before.runway.left()), space - before.reserve.left())
+    and @reserve.space == space - @runway.space
+    and @has_work_left_by(before)
+}
+
+// Each stretch starts afresh with the work that it had left, unless there's no room for a reserve.
+spec fn Schedule.has_work_left_by(self, before: Schedule) -> Bool {
+  runway_work = before.runway.work - before.runway.work_spent()
+  reserve_work = before.reserve.work - before.reserve.work_spent()
+  @runway.consumed == 0
+    and @reserve.consumed == 0
     and @reserve.work == (if @reserve.space > 0 { reserve_work } else { 0 })
     and @runway.work == runway_work + reserve_work - @reserve.work
 }
 
-// The prices that hold in this much room. This is code, since a spec can't edit, but only claims
-// call it.
-pub fn Schedule.fitted_to(self, room: Space, planned_runway: Space, reserve: Space) -> Schedule {
+// New prices charge nothing, refund nothing and leave the cycle's work as it was.
+spec fn Schedule.has_carried_over(self, before: Schedule) -> Bool {
+  @work() == before.work()
+    and @consumed() == before.consumed()
+    and @charged() == before.charged()
+    and every producer: Producer {
+      @most_charged_to(producer) >= before.most_charged_to(producer)
+    }
+}
+
+// The prices that hold in this much room, for a cycle that could have started with `first_room`.
+// This is code, since a spec can't edit, but only claims call it.
+pub fn Schedule.fitted_to(
+  self,
+  room: Space,
+  first_room: Space,
+  consumed: Space,
+  planned_runway: Space,
+  reserve: Space,
+) -> Schedule {
   var fitted = copy self
-  if 0 < room < @left() { fitted.squeeze(room, planned_runway, reserve) }
+  if 0 < room < @left() {
+    fitted.squeeze(room, planned_runway, reserve)
+  } else if @left() < first_room - consumed {
+    fitted.spread(first_room, consumed, planned_runway, reserve)
+  }
+
   fitted
 }
 

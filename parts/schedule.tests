@@ -44,6 +44,20 @@ test "with no room for a reserve, the first unit pays for the worst case" {
   expect schedule.consume(1, 1) == 1000
 }
 
+test "a spread doesn't shrink the reserve, though a new schedule would have less" {
+  var schedule = usual()
+  _ = schedule.consume(1, 100)
+  schedule.spread(first_room: 1100, consumed: 100, planned_runway: 800, reserve: 50)
+  expect schedule.consume(1, 800) == 350 and schedule.consume(1, 100) == 300
+}
+
+test "a spread doesn't shrink the runway, though a new schedule would have less" {
+  var schedule = usual()
+  _ = schedule.consume(1, 100)
+  schedule.spread(first_room: 1100, consumed: 100, planned_runway: 500, reserve: 500)
+  expect schedule.consume(1, 700) == 350 and schedule.consume(1, 100) == 200
+}
+
 test "the largest numbers are priced exactly" {
   most = Int.max_value()
   var schedule =

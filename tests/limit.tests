@@ -176,9 +176,9 @@ test "after a lower limit, the expected work is still charged by the goal" {
   expect pacing.used == 720 and pacing.owed_by(ann) == 50
   expect pacing.consume(ann, 1) == 50 + 10
 
-  // Those prices are fixed in their turn.
+  // Under a higher limit, the runway is back with no work left, and the reserve has the other 790.
   pacing.change_limit(2000)
-  expect pacing.consume(ann, 79) == 50 + 800 and pacing.consume(bob, 500) == 75
+  expect pacing.consume(ann, 1079) == 50 + 10 and pacing.consume(bob, 100) == 75 + 395
 }
 
 test "a lower limit makes no space cheaper, even at the end of the runway" {
@@ -330,6 +330,18 @@ test "a cycle doesn't charge more for having its limit lowered very often" {
   pacing.start_cycle()
   for _ in 0..count {
     pacing.change_limit(pacing.limit - 1)
+    _ = pacing.consume(ann, 1)
+  }
+
+  expect pacing.room() == 0 and pacing.owed_by(ann) == 1000
+}
+
+test "a cycle doesn't charge more for having its limit dip and rise very often" {
+  count = 300_000
+  var pacing = Pacer(Settings { ..usual, limit: count })
+  pacing.start_cycle()
+  for turn in 0..count {
+    pacing.change_limit(if turn % 2 == 0 { (pacing.used + count + 1) / 2 } else { count })
     _ = pacing.consume(ann, 1)
   }
 
