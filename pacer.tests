@@ -333,6 +333,25 @@ test "a short cycle lowers the forecast only if it was completed" {
   expect pacer.expected_work() == expected and pacer.trigger() == trigger
 }
 
+test "an empty first cycle leaves the guess for the first with some work to replace" {
+  var pacer = Pacer(Settings { limit: 1000, worst_work: 1000, expected_work: 200 })
+  pacer.start_cycle()
+  pacer.end_cycle(:completed, freed: 0)
+  expect pacer.expected_work() == 200 and pacer.trigger() == 552
+
+  _ = pacer.consume(ann, 552)
+  pacer.start_cycle()
+  expect pacer.consume(ann, 174) == 100
+  pacer.assist(ann, 100)
+  pacer.background_work(20)
+  pacer.end_cycle(:completed, freed: 600)
+  expect pacer.expected_work() == 120
+
+  pacer.start_cycle()
+  pacer.end_cycle(:completed, freed: 0)
+  expect pacer.expected_work() == 90
+}
+
 test "a producer's spare work isn't background speed either" {
   var pacer = in_cycle()
   pacer.background_work(40)
