@@ -62,7 +62,7 @@ type Model {
   worst: Int,
   expected: Int,
   has_mess: Bool,
-  has_completed: Bool = false,
+  has_completed_work: Bool = false,
   refusals: List<Int> = [],
   waiting: List<Request> = [],
   answers: List<Answer> = [],
@@ -297,13 +297,14 @@ fn Model.learn(edit self, cycle: Cycle, outcome: Outcome) {
   work = cycle.background + cycle.assisted
   is_complete = outcome == :completed
   @worst = max(@worst, work)
-  @expected = if is_complete and not @has_completed {
-    work
+  if is_complete and not @has_completed_work {
+    if work > 0 {
+      @expected = work
+      @has_completed_work = true
+    }
   } else {
-    moved(@expected, work, outcome)
+    @expected = moved(@expected, work, outcome)
   }
-
-  if is_complete { @has_completed = true }
 
   needed = if cycle.takers.is_empty() or (is_complete and work == 0) {
     0
