@@ -1,7 +1,9 @@
 # Notes
 
 ## Open questions
-None.
+1. Is the expected work "still the guess" once an abandoned cycle has raised it? It's treated so: a
+   cycle that's completed with no work leaves it, and the first with some work replaces it. The other
+   way is to count it as learned, so that it would only fall by quarters.
 
 ## Rules that must always hold
 1. No work goes missing: work charged equals work paid, forgiven at a cycle's end or still owed, in
@@ -70,9 +72,10 @@ None.
   producers consumed space and did all the work, the trigger is 0.
 - A change of limit works the goal out again. The trigger keeps its distance from the goal, but stays
   between 0 and 95% of it. If that alters the distance, the old one is forgotten.
-- The first completed cycle replaces the guess at the work. After that the estimate rises to a
-  longer cycle at once, and falls a quarter of the way to a shorter one. The distance from the
-  trigger to the goal rises and falls in the same way.
+- The first cycle that's completed with some work replaces the guess at the work, given or not, and
+  one that's completed with none leaves it. After that the estimate rises to a longer cycle at once,
+  and falls a quarter of the way to a shorter one. The distance from the trigger to the goal rises and
+  falls in the same way, from the first cycle on.
 - A cycle that consumed nothing, or was completed with no work, counts as needing the least room.
 - A cycle holds up each request, no larger than the limit, that's refused while it runs or that's
   still short of room when it starts. It also holds up each that's left waiting at the front of the

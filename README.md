@@ -189,6 +189,9 @@ of work, such as a byte scanned and not a file.
 
 After each cycle, the pacer updates the expected work, and sets the trigger so that the background
 could do that work alone with a quarter to spare. It believes bad news at once, and good news slowly.
+Your guess at the work stands until a cycle is completed with some, so cleaning at startup with
+nothing to do doesn't lose it.
+
 If a refused request had to wait for the cycle, or one was left at the front of the line while it ran,
 the trigger moves earlier by at least its size. Requests further back don't count.
 
@@ -290,6 +293,8 @@ These hold for any settings and any series of calls, one at a time.
   held up a request or the background fell behind.
 - An abandoned cycle never lowers the expected work or moves the trigger later. The expected work is
   never less than the last cycle took.
+- A cycle with no work leaves the guess as it is, and takes no more than a quarter, rounded up, off
+  an expected work that was learned.
 - The room that the background needed is judged by what was consumed. Producers that wait out their
   debts consume less, so the trigger can still move later after a cycle in which they waited for half
   of the background's work, or less.

@@ -33,7 +33,7 @@ pub data Settings {
   limit: Space,
   // The most work that one cycle could take, such as scanning a full heap.
   worst_work: Work,
-  // A guess at the first cycle's work. Without one, that cycle is paced for the worst.
+  // A guess at a cycle's work, until one is completed with some. By default it's `worst_work`.
   expected_work: Work? = none,
   // How much of the limit is kept for cycles that take more work than expected.
   reserve_percent: ReservePercent = 10,

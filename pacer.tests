@@ -352,6 +352,13 @@ test "an empty first cycle leaves the guess for the first with some work to repl
   expect pacer.expected_work() == 90
 }
 
+test "without a guess, an empty first cycle leaves the next paced for the worst" {
+  var pacer = idle()
+  pacer.start_cycle()
+  pacer.end_cycle(:completed, freed: 0)
+  expect pacer.expected_work() == 1000
+}
+
 test "a producer's spare work isn't background speed either" {
   var pacer = in_cycle()
   pacer.background_work(40)

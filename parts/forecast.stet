@@ -55,7 +55,7 @@ pub fn Forecast.learn(edit self, seen: Observation) {
   claim @goal == old @goal and @worst == max(old @worst, seen.work)
   claim seen.work <= @expected <= max(old @expected, seen.work)
   claim if seen.outcome == :completed {
-    @expected == seen.work or @expected < old @expected
+    @expected == seen.work or @expected < old @expected or (old @is_guess and seen.work == 0)
   } else {
     @expected >= old @expected and @runway >= old @runway
   }
@@ -85,9 +85,15 @@ pub fn Forecast.learn(edit self, seen: Observation) {
   @worst = max(@worst, seen.work)
   match seen.outcome {
     :completed => {
-      @expected = if @is_guess { seen.work } else { follow(@expected, seen.work) }
+      // A cycle with nothing to do says too little to replace the guess.
+      if not @is_guess {
+        @expected = follow(@expected, seen.work)
+      } else if seen.work > 0 {
+        @expected = seen.work
+        @is_guess = false
+      }
+
       @runway = follow(@runway, needed_runway(seen, @expected, @goal))
-      @is_guess = false
     }
     // This only shows the least that the cycle would have taken.
     :abandoned => {
@@ -132,7 +138,7 @@ fn needed_runway(seen: Observation, expected: Work, goal: Space) -> Space {
 pub spec fn Forecast.has_learned(self, before: Forecast, seen: Observation) -> Bool {
   is_complete = seen.outcome == :completed
   expected = if is_complete and before.is_guess {
-    seen.work
+    if seen.work > 0 { seen.work } else { before.expected }
   } else {
     moved(before.expected, seen.work, seen.outcome)
   }
@@ -142,7 +148,7 @@ pub spec fn Forecast.has_learned(self, before: Forecast, seen: Observation) -> B
   for_debts = if seen.kept_up() { 0 } else { (5 * before.runway).ceil_div(4) }
   @goal == before.goal
     and @worst == max(before.worst, seen.work)
-    and @is_guess == (before.is_guess and not is_complete)
+    and @is_guess == (before.is_guess and not (is_complete and seen.work > 0))
     and @expected == expected
     and @runway == min(max(usual, max(for_refusals, for_debts)), @goal)
 }

@@ -12,6 +12,16 @@ test "the first cycle replaces the guess, and then the estimate rises at once an
   }
 }
 
+test "cycles with no work leave the guess, even one that an abandoned cycle has raised" {
+  var forecast = fresh()
+  (work, guess) = each((10, 500), (600, 600))
+  forecast.learn(Observation { outcome: :abandoned, work, background_work: work, consumed: 0 })
+  for _ in 0..3 { forecast.learn(completed(0, 0, 10)) }
+  expect forecast.expected == guess
+  forecast.learn(completed(1, 1, 0))
+  expect forecast.expected == 1
+}
+
 test "a cycle that needed help moves the trigger earlier" {
   var forecast = fresh()
   expect forecast.trigger() == 500

@@ -94,7 +94,10 @@ test "a cycle that starts on time and takes the expected work stays out of the r
 
 test "a worst case that comes as a surprise still ends within the limit" {
   var pacing = fresh()
-  _ = settle(edit pacing, Load { ..usual, work: each(0, 1, 20_000) })
+  _ = run_cycle(edit pacing, Load { ..usual, work: 1 })  // This replaces the guess.
+  work = each(0, 1, 20_000)
+  _ = settle(edit pacing, Load { ..usual, work })
+  expect pacing.expected_work() == work
   run = run_cycle(edit pacing, Load { ..usual, work: 100_000, speed: each(0, 5) })
   expect run.peak > goal
 }
