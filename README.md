@@ -162,10 +162,12 @@ Call `change_limit` whenever your quota changes, even during a cycle or on a sha
     squeeze or spread starts the rounding afresh.
 
 A limit below the space in use is a bad report, `:limit_below_used`, and leaves the old limit in
-force. Any other is accepted. So **if your quota falls below the space in use, set the limit to
-`used`,** which stops all writes. Space that's freed is room again, so lower the limit as it's freed,
-until you reach the quota. Debts still stand, but a running cycle asks for nothing more until there's
-room again and it's consumed. The rest of its work is then squeezed into that room.
+force. Any other is accepted. So **if your quota falls below the space in use, set the limit to the
+space in use,** which stops all writes. Debts still stand, but a running cycle asks for nothing more
+until there's room again and it's consumed. The rest of its work is then squeezed into that room.
+
+Space that's freed is room again, and a waiting request may be granted it at once. So to get down to
+the quota, withdraw those requests, and lower the limit after each release.
 
 ## How it paces
 The top tenth of the limit is a reserve (`reserve_percent` changes that), and the *goal* is to end
@@ -221,7 +223,7 @@ These hold for any settings and any series of calls, one at a time.
 - Space that's released before a cycle's first consumption is priced as if it had been free from the
   start. Apart from its grants, the release leaves credit, work done and held-up requests alone.
 - From the first unit consumed, no call changes the prices, unless the limit has moved. So a release
-  never spreads them.
+  alone never spreads them.
 - At each price, a producer is charged in proportion to its own total, rounded up. Each squeeze or
   spread starts that total again, so a limit that keeps moving can round up every consumption.
 - One producer's consumption never changes another's debt.
@@ -260,8 +262,9 @@ These hold for any settings and any series of calls, one at a time.
 - A request can be refused before then, with room left. Any producer that took that room would be
   charged at least the rest of the worst case.
 - The less room a refusal leaves, the less work can be missing. If the room is a tenth of the cycle's
-  reserve, at most a tenth of the worst case is neither done nor owed, and so on for any share. A lower
-  limit can shrink the reserve to fit the room, so just after one, nearly all the work may be missing.
+  reserve, at most a tenth of the worst case is neither done nor owed, and so on for any other room
+  above 0. A lower limit can shrink the reserve to fit the room, so just after one, nearly all the work
+  may be missing.
 - The proof stops at what's owed. It can't make producers do the work, or know that `worst_work` is
   enough. A cycle that starts with no room, or whose limit is set to the space in use, asks for
   nothing more until there's room again and it's consumed.
@@ -315,7 +318,8 @@ No arithmetic in the package overflows. While memory lasts, it has no panics but
 - That a request for half of the limit gets past seven small writers within two cycles.
 - That a compactor which keeps its working space has room for every copy.
 - Which `BadReport` a bad report gets, the numbers in an `OverLimit`, and their messages.
-- That once the limit is back after any dips, no space costs more than if it had never moved.
+- That once the limit is back after dips in one cycle, no space costs more than if it had never moved.
+  That test has one set of settings, and no releases.
 - That a cycle whose limit moves charges no more than its worst case, apart from rounding.
 - Sharing a pacer between cores.
 - That calls stay quick with 300,000 producers, in debt or in line, or as many changes of limit in

@@ -797,7 +797,8 @@ pub fn Pacer.end_cycle(edit self, outcome: Outcome, freed: Space) fails BadRepor
 
   claim if succeeds { @expected_work() >= work }
 
-  // A cycle with no work is little to go on. It never wipes out an estimate, or touches a guess.
+  // A cycle with no work is little to go on. It takes at most a quarter off an estimate, and
+  // nothing off a guess.
   claim if work == 0 { @expected_work() >= (old self).expected_work() * 3 / 4 }
   claim if work == 0 and old @forecast.is_guess {
     @forecast.is_guess and @expected_work() == (old self).expected_work()
