@@ -254,6 +254,7 @@ These hold for any settings and any series of calls, one at a time.
   prices change only when a consumption finds that they cover more than the room, or less than they
   would had the cycle started under this limit. The work that's left is then squeezed or spread,
   exactly as NOTES.md says, and nothing is refunded.
+- A limit that comes and goes between two consumptions changes no price.
 
 **Finishing in time**
 - If the last of the space is consumed during a cycle, then at least the worst case has been done or

@@ -78,6 +78,8 @@ type Cycle {
   schedule: Schedule,
   // The space in use before the first consumption. A release after that doesn't lower it.
   first_used: Space,
+  // The limit under which the cycle last consumed, or 0 if it hasn't yet.
+  last_limit: Space = 0,
   work: Work = 0,
   background_work: Work = 0,
   // The part of the background's work that paid debts, and so came too late to be credit.
@@ -173,6 +175,12 @@ pub port type Pacer {
     if (old self).consumed_in_cycle() > 0 { @cycle?.first_used == (old @cycle)?.first_used }
   }
 
+  claim every pub method except [start_cycle, end_cycle] {
+    @cycle?.last_limit == (old @cycle)?.last_limit
+      or @used > old @used
+      or @granted_since(old self) > 0
+  }
+
   claim every producer: Producer { @credit() == 0 or @owed_by(producer) == 0 }
   claim @is_running() or (@credit() == 0 and @totals().owed == 0)
   claim @credit() <= @work_done()
@@ -216,6 +224,11 @@ pub port type Pacer {
   // The space that a higher limit spreads prices over is never more than the room.
   claim if @cycle is some(running) { @used <= running.first_used + running.consumed }
   claim if @cycle is some(running) and running.consumed == 0 { running.first_used == @used }
+
+  // Prices still suit the limit of the last consumption, wherever the limit has been since.
+  claim if @cycle is some(running) and running.consumed > 0 {
+    running.suits(running.last_limit, running.last_limit - @used)
+  }
 
   // Until a cycle has consumed something, it's priced for all the room that there is, however that
   // came to be free.
@@ -321,6 +334,7 @@ pub fn Pacer.consume(edit self, producer: Producer, amount: Space) -> Work fails
     now.schedule.has_recorded((old self).prices(before), producer, amount)
   }
 
+  claim if succeeds and amount > 0 and @cycle is some(now) { now.last_limit == @limit }
   claim if succeeds and amount > 0 { not @has_stale_prices() }
   claim @cycle?.first_used == (old @cycle)?.first_used
 
@@ -371,7 +385,7 @@ pub fn Pacer.consume(edit self, producer: Producer, amount: Space) -> Work fails
   edit running = @cycle else return 0
 
   // Prices only follow the limit now, so that one which came and went in the meantime changes none.
-  if amount > 0 { running.follow_limit(@forecast, @limit, room) }
+  if @limit != running.last_limit and amount > 0 { running.follow_limit(@forecast, @limit, room) }
 
   running.consumed = running.consumed.saturating_add(amount)
   @books.charge(producer, running.schedule.consume(producer, amount))
@@ -384,6 +398,7 @@ pub fn Pacer.consume(edit self, producer: Producer, amount: Space) -> Work fails
 fn Cycle.follow_limit(edit self, forecast: Forecast, limit: Space, room: Space) {
   require room > 0 and forecast.goal <= limit
 
+  @last_limit = limit
   first_room = max(limit - @first_used, 0)
   if @schedule.left() > room {
     @schedule.squeeze(room, forecast.runway, limit - forecast.goal)
