@@ -1,42 +1,37 @@
 # Notes
 
 ## Open questions
-1. Is the expected work "still the guess" once an abandoned cycle has raised it? It's treated so: a
-   cycle that's completed with no work leaves it, and the first with some work replaces it. The other
-   way is to count it as learned, so that it would only fall by quarters.
+There are none.
 
 ## Rules that must always hold
 1. No work goes missing: work charged equals work paid, forgiven at a cycle's end or still owed, in
    whole units.
 2. No producer is asked to help while background credit remains.
-3. Consumption that would cross the hard limit is always refused, and nothing else is. A request
-   that waits hasn't consumed yet, and is only turned away if it would cross the limit.
+3. The space in use is never over the limit in force. Consumption that would cross it is always
+   refused, and nothing else is. A request that waits hasn't consumed yet, and is only turned away if
+   it would cross the limit.
 4. A producer is charged in proportion to what it consumes, and never for what another consumes.
-5. If producers do the work that they're asked for, a cycle is done by the time space runs out,
-   which is when its last unit is consumed. The one exception is a cycle that starts with no room,
+5. However prices were set and however the limit moves, a consumption that takes a cycle's last unit
+   of room leaves the worst case done or owed. So if producers do the work that they're asked for, a
+   cycle is done by the time space runs out. The one exception is a cycle that starts with no room,
    or whose limit is set to the space in use. It asks for nothing until there's room again and it's
    consumed. If a request is refused with room left:
    - Any producer that took that room would be charged at least the rest of the worst case.
    - The share of the worst case that's neither done nor owed is at most that room's share of the
      cycle's reserve.
 6. The trigger moves earlier when background cleanup needed more room, and later when it needed less.
-   A cycle that held up a request, or in which the background fell behind, needed more.
-7. A cycle in which the background fell behind never moves the trigger later.
-8. Space that's released before a cycle's first consumption is priced as if it had been free from the
+   A cycle that held up a request, or in which the background fell behind, needed more, and never
+   moves it later.
+7. Space that's released before a cycle's first consumption is priced as if it had been free from the
    start.
-9. However prices were set and however the limit moves, a consumption that takes a cycle's last unit
-   of room leaves the worst case done or owed. Room can only run out sooner by rule 5's exception.
-10. Waiting requests are granted in the order they joined, and the one at the front is never left
-    waiting when it fits.
-11. Each request that waits ends in exactly one way: granted, turned away or withdrawn. Once a cycle
-    is completed, the request that was at the front when it started is no longer waiting.
-12. A grant keeps every rule that consuming keeps.
-13. The space in use is never over the limit in force.
-14. A change of limit leaves the expected work alone. Apart from its grants, it charges nothing, and
-    leaves debts and credit as they are.
-15. Changing the limit to what it already is changes nothing.
-16. A limit no lower than the space in use is always accepted.
-17. Work that names one cycle never counts in another.
+8. Waiting requests are granted in the order they joined, and the one at the front is never left
+   waiting when it fits. A grant keeps every rule that consuming keeps.
+9. Each request that waits ends in exactly one way: granted, turned away or withdrawn. Once a cycle
+   is completed, the request that was at the front when it started is no longer waiting.
+10. A limit no lower than the space in use is always accepted, and one that's in force already changes
+    nothing. A change of limit leaves the expected work alone. Apart from its grants, it charges
+    nothing, and leaves debts and credit as they are.
+11. Work that names one cycle never counts in another.
 
 ## Other rules
 - The user gives the bound on a cycle's work, `worst_work`. A cycle that takes more may meet the limit.
@@ -76,6 +71,7 @@
   one that's completed with none leaves it. After that the estimate rises to a longer cycle at once,
   and falls a quarter of the way to a shorter one. The distance from the trigger to the goal rises and
   falls in the same way, from the first cycle on.
+- An expected work that an abandoned cycle has raised is still the guess, if it was before.
 - A cycle that consumed nothing, or was completed with no work, counts as needing the least room.
 - A cycle holds up each request, no larger than the limit, that's refused while it runs or that's
   still short of room when it starts. It also holds up each that's left waiting at the front of the
