@@ -1,5 +1,4 @@
-const ann = 1
-const bob = 2
+import ./tests/helpers { ann, bob, in_cycle, with_no_guess, with_used }
 
 test "the README's example gives the numbers that it shows" {
   var pacer = Pacer(Settings { limit: 1000, worst_work: 1000, expected_work: 200 })
@@ -14,7 +13,7 @@ test "the README's example gives the numbers that it shows" {
 }
 
 test "space can be consumed up to the limit, and no further" {
-  var pacer = Pacer(Settings { limit: 1000, worst_work: 1000, used: 400 })
+  var pacer = with_no_guess(used: 400)
   expect pacer.consume(ann, 601) fails OverLimit { wanted: 601, room: 600 }
   expect pacer.consume(ann, Int.max_value()) fails OverLimit { .. }
   expect pacer.consume(ann, 600) == 0
@@ -30,28 +29,21 @@ test "a pacer can't begin over its limit" {
 }
 
 test "only space that's in use can be released" {
-  var pacer = Pacer(Settings { limit: 1000, worst_work: 1000, used: 400 })
+  var pacer = with_no_guess(used: 400)
   expect pacer.release(401) fails :freed_more_than_used
   pacer.release(400)
   expect pacer.room() == 1000
 }
 
-// The first 400 of space cost a half each, and the last 100 cost 8 each.
-fn in_cycle() -> Pacer {
-  var pacer = Pacer(Settings { limit: 1000, worst_work: 1000, expected_work: 200, used: 500 })
-  pacer.start_cycle()
-  pacer
-}
-
 test "producers are charged in proportion to what they consume" {
-  var pacer = in_cycle()
+  var pacer = in_cycle(used: 500)
   expect pacer.consume(ann, 100) == 50
   expect pacer.consume(bob, 300) == 150
   expect pacer.consume(ann, 10) == 50 + 80
 }
 
 test "nobody is asked to help until the credit is gone" {
-  var pacer = in_cycle()
+  var pacer = in_cycle(used: 500)
   pacer.background_work(60)
   expect pacer.consume(ann, 100) == 0 and pacer.credit() == 10
   expect pacer.consume(bob, 100) == 40 and pacer.credit() == 0
@@ -60,7 +52,7 @@ test "nobody is asked to help until the credit is gone" {
 }
 
 test "a producer's extra work helps the others" {
-  var pacer = in_cycle()
+  var pacer = in_cycle(used: 500)
   expect pacer.consume(ann, 100) == 50 and pacer.consume(bob, 100) == 50
   expect pacer.assist(bob, 20) == 30
   expect pacer.assist(bob, 40) == 0
@@ -68,7 +60,7 @@ test "a producer's extra work helps the others" {
 }
 
 test "a producer that waits is paid, though the one ahead of it is always back in debt" {
-  var pacer = in_cycle()
+  var pacer = in_cycle(used: 500)
   expect pacer.consume(ann, 20) == 10 and pacer.consume(bob, 10) == 5
 
   // Ann finishes what the background leaves of each debt before she consumes more.
@@ -82,7 +74,7 @@ test "a producer that waits is paid, though the one ahead of it is always back i
 }
 
 test "what's owed at a cycle's end is forgiven" {
-  var pacer = in_cycle()
+  var pacer = in_cycle(used: 500)
   expect pacer.consume(ann, 100) == 50
   pacer.assist(ann, 20)
   pacer.end_cycle(:completed, freed: 350)
@@ -91,13 +83,13 @@ test "what's owed at a cycle's end is forgiven" {
 }
 
 test "refused space isn't charged for" {
-  var pacer = in_cycle()
+  var pacer = in_cycle(used: 500)
   expect pacer.consume(ann, 501) fails OverLimit { wanted: 501, room: 500 }
   expect pacer.totals().charged == 0
 }
 
 test "a request that's refused with room left leaves the rest of the worst case on that room" {
-  var pacer = in_cycle()
+  var pacer = in_cycle(used: 500)
   pacer.assist(ann, pacer.consume(ann, 400))
   expect pacer.consume(ann, 101) fails OverLimit { wanted: 101, room: 100 }
   expect pacer.work_done() == 200 and pacer.totals().owed == 0
@@ -105,7 +97,7 @@ test "a request that's refused with room left leaves the rest of the worst case 
 }
 
 test "a refused producer can finish the cycle unasked, even one that began with no room" {
-  var pacer = Pacer(Settings { limit: 1000, worst_work: 1000, used: each(900, 1000) })
+  var pacer = with_no_guess(used: each(900, 1000))
   pacer.start_cycle()
   expect pacer.consume(ann, 101) fails OverLimit { .. }
   expect pacer.owed_by(ann) == 0
@@ -114,14 +106,8 @@ test "a refused producer can finish the cycle unasked, even one that began with 
   expect pacer.consume(ann, 101) == 0
 }
 
-fn started_full() -> Pacer {
-  var pacer = Pacer(Settings { limit: 1000, worst_work: 1000, expected_work: 200, used: 1000 })
-  pacer.start_cycle()
-  pacer
-}
-
 test "producers share the cost of space that's released in a cycle that started full" {
-  var pacer = started_full()
+  var pacer = in_cycle(used: 1000)
   pacer.background_work(100)
   pacer.release(600)
   expect pacer.consume(ann, 1) == 0 and pacer.credit() == 99
@@ -130,7 +116,7 @@ test "producers share the cost of space that's released in a cycle that started 
 }
 
 test "each release sets the prices again, until something is consumed" {
-  var pacer = started_full()
+  var pacer = in_cycle(used: 1000)
   pacer.release(200)
   pacer.release(400)
   expect pacer.consume(ann, 100) == 40
@@ -139,7 +125,7 @@ test "each release sets the prices again, until something is consumed" {
 }
 
 test "a refused request or a request for nothing doesn't fix the prices" {
-  var pacer = started_full()
+  var pacer = in_cycle(used: 1000)
   expect pacer.consume(ann, 300) fails OverLimit { .. }
   expect pacer.consume(ann, 0) == 0
   pacer.release(600)
@@ -152,15 +138,14 @@ test "a refused request or a request for nothing doesn't fix the prices" {
 }
 
 test "a cycle that consumes its last scraps before any release charges the worst case for them" {
-  var pacer = Pacer(Settings { limit: 1000, worst_work: 1000, expected_work: 200, used: 998 })
-  pacer.start_cycle()
+  var pacer = in_cycle(used: 998)
   expect pacer.consume(ann, 2) == 1000
   pacer.release(600)
   expect pacer.consume(bob, 600) == 0
 }
 
 test "reports that make no sense are rejected" {
-  var pacer = in_cycle()
+  var pacer = in_cycle(used: 500)
   expect pacer.start_cycle() fails :cycle_running
   expect pacer.end_cycle(:completed, freed: 501) fails :freed_more_than_used
   pacer.background_work(Int.max_value())
@@ -172,11 +157,8 @@ test "reports that make no sense are rejected" {
   expect pacer.end_cycle(:completed, freed: 0) fails :no_cycle
 }
 
-// Its goal is 900, so its first trigger is 450.
-fn idle() -> Pacer { Pacer(Settings { limit: 1000, worst_work: 1000 }) }
-
 test "cycles are numbered from 1 as they start, however they end" {
-  var pacer = idle()
+  var pacer = with_no_guess(used: 0)
   expect pacer.cycle_number() == 0
   for number in 1..=3 {
     pacer.start_cycle()
@@ -188,7 +170,7 @@ test "cycles are numbered from 1 as they start, however they end" {
 }
 
 test "a cycle is due at the trigger" {
-  var pacer = idle()
+  var pacer = with_no_guess(used: 0)
   _ = pacer.consume(ann, 449)
   expect not pacer.should_start()
   _ = pacer.consume(ann, 1)
@@ -199,7 +181,7 @@ test "a cycle is due at the trigger" {
 }
 
 test "help from producers counts as work, but not as background speed" {
-  var pacer = in_cycle()
+  var pacer = in_cycle(used: 500)
   pacer.background_work(100)
   pacer.assist(ann, pacer.consume(ann, 320))
   pacer.end_cycle(:completed, freed: 700)
@@ -207,7 +189,7 @@ test "help from producers counts as work, but not as background speed" {
 }
 
 test "a cycle that freed nothing isn't repeated until there's a reason" {
-  var pacer = Pacer(Settings { limit: 1000, worst_work: 1000, used: 950 })
+  var pacer = with_no_guess(used: 950)
   expect pacer.should_start()
   pacer.start_cycle()
   pacer.end_cycle(:abandoned, freed: 0)
@@ -220,7 +202,7 @@ test "a cycle that freed nothing isn't repeated until there's a reason" {
 }
 
 test "a refusal below the trigger calls for one cycle, if the request could ever fit" {
-  var pacer = idle()
+  var pacer = with_no_guess(used: 0)
   _ = pacer.consume(ann, 100)
   expect pacer.consume(ann, 1001) fails OverLimit { .. }
   expect not pacer.should_start()
@@ -232,7 +214,7 @@ test "a refusal below the trigger calls for one cycle, if the request could ever
 }
 
 test "a refusal during a cycle calls for another, unless this one makes room" {
-  var pacer = in_cycle()
+  var pacer = in_cycle(used: 500)
   expect pacer.consume(ann, 900) fails OverLimit { .. }
   freed = each(399, 400)
   pacer.end_cycle(:completed, freed)
@@ -240,7 +222,7 @@ test "a refusal during a cycle calls for another, unless this one makes room" {
 }
 
 test "a smaller refusal doesn't hide a larger one that still doesn't fit" {
-  var pacer = in_cycle()
+  var pacer = in_cycle(used: 500)
   for amount in each([900, 600], [600, 900]) {
     expect pacer.consume(ann, amount) fails OverLimit { .. }
   }
@@ -253,7 +235,7 @@ test "a smaller refusal doesn't hide a larger one that still doesn't fit" {
 }
 
 test "a cycle that a request had to wait for moves the trigger earlier by that request" {
-  var pacer = Pacer(Settings { limit: 1000, worst_work: 1000, used: 900 })
+  var pacer = with_no_guess(used: 900)
   is_refused_first = each(false, true)
   if is_refused_first { expect pacer.consume(ann, 150) fails OverLimit { .. } }
   pacer.start_cycle()
@@ -264,9 +246,9 @@ test "a cycle that a request had to wait for moves the trigger earlier by that r
   expect pacer.trigger() == 450 - 150
 }
 
-// Its goal is 900 and its trigger 450. The cycle has started late, and Ann owes 100.
-fn with_ann_waiting() -> Pacer {
-  var pacer = Pacer(Settings { limit: 1000, worst_work: 1000, expected_work: 200 })
+// The cycle has started late, and Ann owes 100.
+fn with_ann_in_debt() -> Pacer {
+  var pacer = with_used(0)
   _ = pacer.consume(ann, 800)
   pacer.start_cycle()
   expect pacer.consume(ann, 50) == 100
@@ -274,7 +256,7 @@ fn with_ann_waiting() -> Pacer {
 }
 
 test "a cycle in which a producer waited for all the work moves the trigger earlier" {
-  var pacer = with_ann_waiting()
+  var pacer = with_ann_in_debt()
   pacer.background_work(100)
   expect pacer.consume(ann, 50) == 100
   pacer.background_work(100)
@@ -283,14 +265,14 @@ test "a cycle in which a producer waited for all the work moves the trigger earl
 }
 
 test "a background that fell behind moves the trigger earlier even if the cycle is abandoned" {
-  var pacer = with_ann_waiting()
+  var pacer = with_ann_in_debt()
   pacer.background_work(100)
   pacer.end_cycle(:abandoned, freed: 0)
   expect pacer.trigger() == 337
 }
 
 test "the background has fallen behind only if more than half of its work paid debts" {
-  var pacer = with_ann_waiting()
+  var pacer = with_ann_in_debt()
   (work, trigger) = each((200, 547), (199, 337))
   pacer.background_work(work)
   pacer.end_cycle(:completed, freed: 600)
@@ -298,7 +280,7 @@ test "the background has fallen behind only if more than half of its work paid d
 }
 
 test "a debt that a producer's work paid isn't held against the background" {
-  var pacer = with_ann_waiting()
+  var pacer = with_ann_in_debt()
   pacer.assist(each(ann, bob), 100)
   pacer.background_work(100)
   pacer.end_cycle(:completed, freed: 600)
@@ -306,7 +288,7 @@ test "a debt that a producer's work paid isn't held against the background" {
 }
 
 test "a refusal and a background that fell behind move the trigger by the larger of their moves" {
-  var pacer = Pacer(Settings { limit: 1000, worst_work: 1000, expected_work: 200 })
+  var pacer = with_used(0)
   _ = pacer.consume(ann, 800)
   pacer.start_cycle()
   expect pacer.consume(bob, 300) fails OverLimit { .. }
@@ -316,7 +298,7 @@ test "a refusal and a background that fell behind move the trigger by the larger
 }
 
 test "a request for nothing gives a quiet program no reason to clean again" {
-  var pacer = Pacer(Settings { limit: 1000, worst_work: 1000, used: 950 })
+  var pacer = with_no_guess(used: 950)
   pacer.start_cycle()
   expect pacer.consume(ann, 0) == 0
   pacer.end_cycle(:completed, freed: 0)
@@ -325,7 +307,7 @@ test "a request for nothing gives a quiet program no reason to clean again" {
 }
 
 test "a short cycle lowers the forecast only if it was completed" {
-  var pacer = in_cycle()
+  var pacer = in_cycle(used: 500)
   pacer.background_work(10)
   expect pacer.consume(ann, 2) == 0
   (outcome, expected, trigger) = each((Outcome.completed, 10, 552), (Outcome.abandoned, 200, 450))
@@ -334,8 +316,7 @@ test "a short cycle lowers the forecast only if it was completed" {
 }
 
 test "an empty first cycle leaves the guess for the first with some work to replace" {
-  var pacer = Pacer(Settings { limit: 1000, worst_work: 1000, expected_work: 200 })
-  pacer.start_cycle()
+  var pacer = in_cycle(used: 0)
   pacer.end_cycle(:completed, freed: 0)
   expect pacer.expected_work() == 200 and pacer.trigger() == 552
 
@@ -353,14 +334,14 @@ test "an empty first cycle leaves the guess for the first with some work to repl
 }
 
 test "without a guess, an empty first cycle leaves the next paced for the worst" {
-  var pacer = idle()
+  var pacer = with_no_guess(used: 0)
   pacer.start_cycle()
   pacer.end_cycle(:completed, freed: 0)
   expect pacer.expected_work() == 1000
 }
 
 test "a producer's spare work isn't background speed either" {
-  var pacer = in_cycle()
+  var pacer = in_cycle(used: 500)
   pacer.background_work(40)
   pacer.assist(ann, 160)
   expect pacer.consume(ann, 100) == 0
@@ -369,7 +350,7 @@ test "a producer's spare work isn't background speed either" {
 }
 
 test "space that's released and consumed again counts as room that the background needed" {
-  var pacer = Pacer(Settings { limit: 1000, worst_work: 1000, used: 990 })
+  var pacer = with_no_guess(used: 990)
   pacer.start_cycle()
   pacer.background_work(100)
   pacer.release(600)

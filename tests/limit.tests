@@ -1,28 +1,9 @@
 // Checks changes of the limit, as a user sees them.
 
 import cores
-import pacer { Answer, OverLimit, Pacer, Producer, Settings, Space }
-
-const ann = 1
-const bob = 2
-const cy = 3
-const di = 4
-
-// The goal is 900, and the trigger 450.
-const usual = Settings { limit: 1000, worst_work: 1000, expected_work: 200 }
-
-fn with_used(used: Space) -> Pacer { Pacer(Settings { ..usual, used }) }
-
-fn granted(producer: Producer, amount: Space) -> Answer {
-  Answer { producer, amount, verdict: :granted }
-}
-
-// 600 is in use. The next 300 of space cost a half each, and the last 100 cost 8 each.
-fn with_prices_fixed() -> Pacer {
-  var pacing = with_used(500)
-  pacing.start_cycle()
-  expect pacing.consume(ann, 100) == 50
-  pacing
+import pacer { OverLimit, Pacer, Producer, Settings, Space }
+import ./helpers {
+  ann, bob, cy, di, granted, in_cycle, line_up, turned_away, usual, with_prices_fixed, with_used,
 }
 
 test "the trigger keeps its distance from the goal, and forgets one that its bounds altered" {
@@ -64,10 +45,7 @@ test "a new limit takes effect at once, unless it's below the space in use" {
 
 test "a higher limit grants waiting requests in order" {
   var pacing = with_used(900)
-  for (who, amount) in [(ann, 300), (bob, 50), (cy, 200)] {
-    expect pacing.ask(who, amount) == :waiting
-  }
-
+  line_up(edit pacing, [(ann, 300), (bob, 50), (cy, 200)])
   pacing.change_limit(1250)
   expect pacing.collect_answers() == [granted(ann, 300), granted(bob, 50)]
   expect pacing.is_waiting(cy) and pacing.room() == 0
@@ -75,8 +53,7 @@ test "a higher limit grants waiting requests in order" {
 }
 
 test "a higher limit sets the prices before its grants are charged" {
-  var pacing = with_used(1000)
-  pacing.start_cycle()
+  var pacing = in_cycle(used: 1000)
   pacing.background_work(100)
   expect pacing.ask(ann, 600) == :waiting
   pacing.change_limit(2000)
@@ -103,8 +80,7 @@ test "fixed prices stay if a higher limit is gone before anything is consumed" {
 }
 
 test "a cycle that has consumed nothing is priced for a lower limit" {
-  var pacing = with_used(200)
-  pacing.start_cycle()
+  var pacing = in_cycle(used: 200)
   pacing.change_limit(600)
   expect pacing.trigger() == 90 and pacing.consume(ann, 170) == 100
 }
@@ -112,7 +88,7 @@ test "a cycle that has consumed nothing is priced for a lower limit" {
 // Ann waits for more than the limit, and Bob waits behind her.
 fn with_ann_over_the_limit() -> Pacer {
   var pacing = with_used(400)
-  expect pacing.ask(ann, 700) == :waiting and pacing.ask(bob, 50) == :waiting
+  line_up(edit pacing, [(ann, 700), (bob, 50)])
   pacing.change_limit(600)
   pacing
 }
@@ -123,8 +99,7 @@ test "a waiting request that's now over the limit is held up and turned away as 
   expect pacing.ask(cy, 601) fails OverLimit { wanted: 601, room: 200 }
   pacing.start_cycle()
   pacing.end_cycle(:completed, freed: 100)
-  expect pacing.collect_answers()
-    == [Answer { producer: ann, amount: 700, verdict: :turned_away }, granted(bob, 50)]
+  expect pacing.collect_answers() == [turned_away(ann, 700), granted(bob, 50)]
   expect pacing.used == 350 and pacing.trigger() == 0
 }
 
@@ -155,8 +130,7 @@ test "a refusal that was over the limit doesn't count under a higher one" {
 }
 
 test "a lower limit gives a quiet program no reason to clean again" {
-  var pacing = with_used(400)
-  pacing.start_cycle()
+  var pacing = in_cycle(used: 400)
   pacing.end_cycle(:completed, freed: 0)
   pacing.change_limit(500)
   expect pacing.used > pacing.trigger() and not pacing.should_start()
@@ -217,8 +191,7 @@ test "a cycle that starts during a dip doesn't keep the dip's prices" {
 }
 
 test "a higher limit spreads the reserve's work too" {
-  var pacing = with_used(500)
-  pacing.start_cycle()
+  var pacing = in_cycle(used: 500)
   expect pacing.consume(ann, 450) == 600
   pacing.change_limit(1020)
   expect pacing.consume(bob, 10) == 58
@@ -227,7 +200,7 @@ test "a higher limit spreads the reserve's work too" {
 test "a grant under a lower limit is charged as consuming would be" {
   var pacing = with_prices_fixed()
   pacing.change_limit(650)
-  expect pacing.ask(bob, 120) == :waiting and pacing.ask(cy, 80) == :waiting
+  line_up(edit pacing, [(bob, 120), (cy, 80)])
   pacing.change_limit(800)
   expect pacing.owed_by(bob) == 150 and pacing.owed_by(cy) == 800
 }
@@ -265,8 +238,7 @@ test "a limit can take all the room that was gained after the worst case was owe
 }
 
 test "a limit can take all the room from a cycle that has consumed nothing" {
-  var pacing = with_used(500)
-  pacing.start_cycle()
+  var pacing = in_cycle(used: 500)
   pacing.change_limit(500)
   expect pacing.room() == 0
   pacing.change_limit(1000)

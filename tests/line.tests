@@ -1,31 +1,8 @@
 // Checks the line in which requests wait for space, as a user sees it.
 
 import cores
-import pacer { Answer, Outcome, OverLimit, Pacer, Producer, Settings, Space }
-
-const ann = 1
-const bob = 2
-const cy = 3
-const di = 4
-const ed = 5
-
-// Its goal is 900, and its trigger 450.
-fn with_used(used: Space) -> Pacer {
-  Pacer(Settings { limit: 1000, worst_work: 1000, expected_work: 200, used })
-}
-
-// Each of these asks in turn, and has to wait.
-fn line_up(edit pacing: Pacer, requests: [(Producer, Space)]) {
-  for (producer, amount) in requests { expect pacing.ask(producer, amount) == :waiting }
-}
-
-fn granted(producer: Producer, amount: Space) -> Answer {
-  Answer { producer, amount, verdict: :granted }
-}
-
-fn turned_away(producer: Producer, amount: Space) -> Answer {
-  Answer { producer, amount, verdict: :turned_away }
-}
+import pacer { Answer, Outcome, OverLimit, Pacer, Producer, Settings }
+import ./helpers { ann, bob, cy, di, ed, granted, in_cycle, line_up, turned_away, with_used }
 
 test "requests wait their turn even if they fit, and plain consuming doesn't" {
   var pacing = with_used(900)
@@ -40,8 +17,7 @@ test "requests wait their turn even if they fit, and plain consuming doesn't" {
 }
 
 test "a release sets the prices before its grants are charged" {
-  var pacing = with_used(1000)
-  pacing.start_cycle()
+  var pacing = in_cycle(used: 1000)
   pacing.background_work(100)
   line_up(edit pacing, [(ann, 1), (bob, 599)])
   pacing.release(600)
@@ -67,8 +43,7 @@ test "a cycle is due while anyone waits, and a withdrawal lets the next request 
 }
 
 test "asking is just consuming for nothing, for too much, or for what fits while nobody waits" {
-  var pacing = with_used(800)
-  pacing.start_cycle()
+  var pacing = in_cycle(used: 800)
   expect pacing.ask(ann, 50) == :owes(100)
   line_up(edit pacing, [(bob, 200)])
   expect pacing.ask(bob, each(10, 0, 1001)) fails :already_waiting
@@ -86,8 +61,7 @@ test "asking is just consuming for nothing, for too much, or for what fits while
 }
 
 test "a waiting producer may still consume and assist" {
-  var pacing = with_used(800)
-  pacing.start_cycle()
+  var pacing = in_cycle(used: 800)
   line_up(edit pacing, [(ann, 300)])
   expect pacing.consume(ann, 50) == 100 and pacing.assist(ann, 100) == 0
   expect pacing.is_waiting(ann) and pacing.used == 850
@@ -111,8 +85,7 @@ test "a report that's rejected grants nothing" {
 }
 
 test "a cycle holds up a request that's left at the front, but not one that passes through" {
-  var pacing = with_used(950)
-  pacing.start_cycle()
+  var pacing = in_cycle(used: 950)
   pacing.background_work(2000)
   line_up(edit pacing, [(ann, 60), (bob, 200), (cy, 100)])
   (freed, largest) = each((0, 60), (100, 200), (300, 100), (400, 60))
@@ -145,8 +118,7 @@ test "a completed cycle turns away what doesn't fit, until it grants something" 
 }
 
 test "a request is only turned away by a cycle that started after it joined" {
-  var pacing = with_used(900)
-  pacing.start_cycle()
+  var pacing = in_cycle(used: 900)
   line_up(edit pacing, [(ann, 300), (bob, 400)])
   pacing.background_work(200)
   pacing.end_cycle(:completed, freed: 0)

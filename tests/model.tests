@@ -421,7 +421,7 @@ test "the pacer agrees with a plain model as the limit changes" (setup: Setup, s
 fn any_step_with_limit(edit rng: random.Rng) -> Step {
   match rng.below(12) {
     0 => :change_limit(rng.below([300, 600, 6001][rng.below(3)]))
-    1 => :leave_room(u8(rng.below([3, 30, 256][rng.below(3)])))
+    1 => :leave_room(any_amount(edit rng))
     else => any_step_with_line(edit rng)
   }
 }
@@ -429,7 +429,7 @@ fn any_step_with_limit(edit rng: random.Rng) -> Step {
 fn any_step_with_line(edit rng: random.Rng) -> Step {
   who = rng.below(3)
   match rng.below(12) {
-    0..=3 => :ask(who, u8(rng.below([3, 30, 256][rng.below(3)])))
+    0..=3 => :ask(who, any_amount(edit rng))
     4 => :withdraw(who)
     5 => :collect
     else => any_step(edit rng)
@@ -438,7 +438,7 @@ fn any_step_with_line(edit rng: random.Rng) -> Step {
 
 fn any_step(edit rng: random.Rng) -> Step {
   who = rng.below(3)
-  amount = u8(rng.below([3, 30, 256][rng.below(3)]))
+  amount = any_amount(edit rng)
   age = [0, 0, 0, 1, 2, -1][rng.below(6)]
   match rng.below(18) {
     0..=5 => :consume(who, amount)
@@ -451,4 +451,11 @@ fn any_step(edit rng: random.Rng) -> Step {
     16 => :end(:completed, amount)
     else => :end(if who == 0 { :abandoned } else { :completed }, amount)
   }
+}
+
+// Tiny, small and large amounts are equally likely. An even draw from all of them would seldom give
+// a 0 or an exact fit, and would fill the model's small limits in a step or two.
+fn any_amount(edit rng: random.Rng) -> u8 {
+  bound = [3, 30, 256][rng.below(3)]
+  u8(rng.below(bound))
 }
