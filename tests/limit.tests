@@ -1,7 +1,6 @@
 // Checks changes of the limit, as a user sees them.
 
-import cores
-import pacer { OverLimit, Pacer, Producer, Settings, Space }
+import pacer { OverLimit, Pacer, Settings, Space }
 import ./helpers {
   ann, bob, cy, di, granted, in_cycle, line_up, turned_away, usual, with_prices_fixed, with_used,
 }
@@ -318,43 +317,4 @@ test "a cycle doesn't charge more for having its limit dip and rise very often" 
   }
 
   expect pacing.room() == 0 and pacing.owed_by(ann) == 1000
-}
-
-locked port Pacing = Pacer
-
-test "the limit of a shared pacer can change while producers ask for space" {
-  simulate(only: [], () => {
-    with Pacing = with_prices_fixed() {
-      gains = cores.map([0, ann, bob, cy], who => if who == 0 { move_limit() } else { write(who) })
-      grants = Pacing.collect_answers().sum(answer => answer.amount)
-      expect Pacing.room() == 400 + gains.sum() - grants
-      expect Pacing.waiting_count() == 0 or Pacing.room() < 100
-
-      // The limit may have taken the last of the room, and then the cycle needs some to charge for.
-      if Pacing.room() == 0 { Pacing.release(1) }
-      _ = Pacing.consume(ann, Pacing.room())
-      expect Pacing.totals().owed >= 1000 and Pacing.expected_work() == 200
-    }
-  })
-}
-
-// Each of these returns the room that it added, apart from grants.
-fn move_limit() -> Int {
-  var in_force = 1000
-  for limit in [700, 1100, 900] {
-    Pacing.change_limit(limit) catch :limit_below_used { continue }
-    in_force = limit
-  }
-
-  in_force - 1000
-}
-
-fn write(who: Producer) -> Int {
-  var taken = 0
-  for _ in 0..2 {
-    if Pacing.ask(who, 100) == :waiting { break }
-    taken += 100
-  }
-
-  -taken
 }

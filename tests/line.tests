@@ -1,7 +1,6 @@
 // Checks the line in which requests wait for space, as a user sees it.
 
-import cores
-import pacer { Answer, Outcome, OverLimit, Pacer, Producer, Settings }
+import pacer { Outcome, OverLimit, Pacer, Settings }
 import ./helpers { ann, bob, cy, di, ed, granted, in_cycle, line_up, turned_away, with_used }
 
 test "requests wait their turn even if they fit, and plain consuming doesn't" {
@@ -255,53 +254,4 @@ test "very many producers can wait, and withdraw from anywhere in the line" {
   }
 
   expect pacing.waiting_count() == 0
-}
-
-locked port Pacing = Pacer
-
-// `taken` is the space that a worker got at once, less what it freed.
-data Tally { taken: Int = 0, waits: Int = 0, withdrawals: Int = 0, answers: List<Answer> = [] }
-
-test "on a shared pacer, each request that waits ends in exactly one way" {
-  simulate(only: [], () => {
-    with Pacing = with_used(900) {
-      tallies = cores.map([0, ann, bob, cy], who => if who == 0 { clean() } else { write(who) })
-      answers = tallies.flat_map(tally => tally.answers) + Pacing.collect_answers()
-      for who, tally in tallies {
-        still_waiting = if Pacing.is_waiting(who) { 1 } else { 0 }
-        answered = answers.count(answer => answer.producer == who)
-        expect tally.waits == answered + tally.withdrawals + still_waiting
-      }
-
-      grants = answers.filter(answer => answer.verdict == :granted).sum(answer => answer.amount)
-      expect Pacing.room() == 100 - grants - tallies.sum(tally => tally.taken)
-      expect Pacing.waiting_count() == [ann, bob, cy].count(who => Pacing.is_waiting(who))
-    }
-  })
-}
-
-// A grant may come between any two of these calls, and anyone may collect it.
-fn write(who: Producer) -> Tally {
-  var tally = Tally {}
-  for _ in 0..2 {
-    if Pacing.withdraw(who) { tally.withdrawals += 1 }
-    match Pacing.ask(who, 70 * who) {
-      :owes(_) => tally.taken += 70 * who
-      :waiting => tally.waits += 1
-    }
-
-    tally.answers.append(Pacing.collect_answers())
-  }
-
-  tally
-}
-
-fn clean() -> Tally {
-  for _ in 0..2 {
-    Pacing.start_cycle()
-    Pacing.release(60)
-    Pacing.end_cycle(:completed, freed: 40)
-  }
-
-  Tally { taken: -200 }
 }

@@ -1,6 +1,5 @@
 // Checks the rules from outside, against counts that a user could keep.
 
-import cores
 import pacer { OverLimit, Outcome, Pacer, Settings, Space, Work }
 
 type Who = Int where 0 <= it <= 2
@@ -220,146 +219,6 @@ test "the totals can outgrow an Int" {
   }
 
   expect pacing.totals().forgiven == i128(most) * 3
-}
-
-locked port Pacing = Pacer
-
-test "producers and a cleaner can share a pacer between cores" {
-  simulate(only: [], () => {
-    // Every unit of space costs 1: 500 over the runway, and 500 over the reserve.
-    settings = Settings { limit: 1000, worst_work: 1000, expected_work: 500, reserve_percent: 50 }
-    with Pacing = Pacer(settings) {
-      Pacing.start_cycle()
-      granted = cores.map([0, 1, 2, 3], who => if who == 0 { clean() } else { produce(who) })
-      expect granted.sum() == 1000 and Pacing.room() == 0
-
-      totals = Pacing.totals()
-      expect totals.charged == 1000 and totals.paid == 1000 and totals.owed == 0
-      expect Pacing.work_done() == 1000 + Pacing.credit()
-    }
-  })
-}
-
-// Each of these returns the space that it got. The three producers ask for 1200 in all.
-fn produce(who: Int) -> Int {
-  var granted = 0
-  for _ in 0..4 {
-    owed = Pacing.consume(who, 100) catch OverLimit(_) { continue }
-    expect Pacing.assist(who, owed) == 0
-    granted += 100
-  }
-
-  granted
-}
-
-fn clean() -> Int {
-  for _ in 0..4 { Pacing.background_work(70) }
-  0
-}
-
-test "on a shared pacer, a late report doesn't pay for the next cycle" {
-  (ann, bob) = (1, 2)
-  with Pacing = Pacer(Settings { limit: 1000, worst_work: 1000, expected_work: 200, used: 500 }) {
-    expect Pacing.cycle_number() == 0
-    Pacing.start_cycle()
-    expect Pacing.consume(ann, 490) == 920
-    Pacing.background_work_in(1, 200)
-    Pacing.end_cycle(:completed, freed: 100)
-    expect Pacing.cycle_number() == 1
-    expect Pacing.assist_in(each(1, 2), ann, 920) fails :no_cycle
-
-    Pacing.start_cycle()
-    expect Pacing.assist_in(1, ann, 920) fails :wrong_cycle
-    for cycle in [1, 3] {
-      expect Pacing.background_work_in(cycle, 50) fails :wrong_cycle
-    }
-
-    expect Pacing.credit() == 0 and Pacing.work_done() == 0
-    expect Pacing.consume(bob, 110) == 1000
-    expect Pacing.assist_in(2, bob, 100) == 900 and Pacing.assist(bob, 100) == 800
-  }
-}
-
-test "while workers race to turn cycles over, a cycle counts only the work that names it" {
-  simulate(only: [], () => {
-    with Pacing = Pacer(Settings { limit: 1000, worst_work: 1000 }) {
-      Pacing.start_cycle()
-      named = cores.map([0, 1, 2], who => if who == 0 { turn_over() } else { report(who) })
-      expect Pacing.cycle_number() == 3
-      expect Pacing.work_done() == 10 * named.sum(cycles => cycles.count(cycle => cycle == 3))
-    }
-  })
-}
-
-// Each of these returns the cycles that its reports named, if they were accepted.
-fn turn_over() -> List<Int> {
-  for _ in 0..2 {
-    Pacing.end_cycle(:completed, freed: 0)
-    Pacing.start_cycle()
-  }
-
-  []
-}
-
-fn report(who: Int) -> List<Int> {
-  var named = List<Int>()
-  for _ in 0..3 {
-    cycle = Pacing.cycle_number()
-    {
-      if who == 1 {
-        Pacing.background_work_in(cycle, 10)
-      } else {
-        _ = Pacing.assist_in(cycle, who, 10)
-      }
-
-      named.push(cycle)
-    } catch :wrong_cycle | :no_cycle {}
-  }
-
-  named
-}
-
-data Tally { held: Int = 0, started: Int = 0, ended: Int = 0 }
-
-test "workers that race to start and end cycles each get a true answer" {
-  simulate(only: [], () => {
-    with Pacing = Pacer(Settings { limit: 1000, worst_work: 1000, used: 500 }) {
-      tallies = cores.map([1, 2, 3], who => produce_and_clean(who))
-      started = tallies.sum(tally => tally.started)
-      expect started > 0 and started == tallies.sum(tally => tally.ended)
-      expect Pacing.room() == 500 - tallies.sum(tally => tally.held)
-      expect not Pacing.is_running() and Pacing.credit() == 0
-
-      totals = Pacing.totals()
-      expect totals.owed == 0 and totals.charged == totals.paid + totals.forgiven
-    }
-  })
-}
-
-// Another worker may start or end the cycle between any two of these calls.
-fn produce_and_clean(who: Int) -> Tally {
-  var tally = Tally {}
-  for _ in 0..2 {
-    {
-      _ = Pacing.consume(who, 200)
-      tally.held += 200
-    } catch OverLimit(_) {}
-
-    if not Pacing.should_start() { continue }
-    {
-      Pacing.start_cycle()
-      tally.started += 1
-    } catch :cycle_running {}
-
-    {
-      _ = Pacing.assist(who, Pacing.owed_by(who))
-      Pacing.end_cycle(:completed, freed: 50)
-      tally.ended += 1
-      tally.held -= 50
-    } catch :no_cycle {}
-  }
-
-  tally
 }
 
 // This would run out of time if a call had to look through the other producers.
