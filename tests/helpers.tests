@@ -1,6 +1,6 @@
 // The producers, pacers and answers that the tests share.
 
-import pacer { Answer, Pacer, Producer, Settings, Space }
+import pacer { Answer, Outcome, Pacer, Producer, Settings, Space, Work }
 
 pub const ann = 1
 pub const bob = 2
@@ -43,4 +43,20 @@ pub fn granted(producer: Producer, amount: Space) -> Answer {
 
 pub fn turned_away(producer: Producer, amount: Space) -> Answer {
   Answer { producer, amount, verdict: :turned_away }
+}
+
+// One of three producers, for a test that generates its calls.
+pub type Who = Int where 0 <= it <= 2
+
+pub type Step =
+  | consume(Who, Space)
+  | release(Space)
+  | start
+  | background(Work)
+  | assist(Who, Work)
+  | end(Outcome, Space)
+
+// What every `Who` owes, in all.
+pub fn debts(pacing: Pacer) -> i128 {
+  i128(pacing.owed_by(0)) + pacing.owed_by(1) + pacing.owed_by(2)
 }

@@ -1,16 +1,47 @@
-// Checks the rules from outside, against counts that a user could keep.
+// Checks debts, credit and the totals, against counts that a user could keep.
 
-import pacer { OverLimit, Outcome, Pacer, Settings, Space, Work }
+import pacer { OverLimit, Pacer, Settings, Totals, Work }
+import ./helpers { Step, Who, ann, bob, debts, in_cycle }
 
-type Who = Int where 0 <= it <= 2
+test "nobody is asked to help until the credit is gone" {
+  var pacing = in_cycle(used: 500)
+  pacing.background_work(60)
+  expect pacing.consume(ann, 100) == 0 and pacing.credit() == 10
+  expect pacing.consume(bob, 100) == 40 and pacing.credit() == 0
+  pacing.background_work(45)
+  expect pacing.owed_by(bob) == 0 and pacing.credit() == 5
+}
 
-type Step =
-  | consume(Who, Space)
-  | release(Space)
-  | start
-  | background(Work)
-  | assist(Who, Work)
-  | end(Outcome, Space)
+test "a producer's extra work helps the others" {
+  var pacing = in_cycle(used: 500)
+  expect pacing.consume(ann, 100) == 50 and pacing.consume(bob, 100) == 50
+  expect pacing.assist(bob, 20) == 30
+  expect pacing.assist(bob, 40) == 0
+  expect pacing.owed_by(ann) == 40 and pacing.credit() == 0
+}
+
+test "a producer that waits is paid, though the one ahead of it is always back in debt" {
+  var pacing = in_cycle(used: 500)
+  expect pacing.consume(ann, 20) == 10 and pacing.consume(bob, 10) == 5
+
+  // Ann finishes what the background leaves of each debt before she consumes more.
+  for _ in 0..15 {
+    pacing.background_work(4)
+    pacing.assist(ann, pacing.owed_by(ann))
+    _ = pacing.consume(ann, 20)
+  }
+
+  expect pacing.owed_by(bob) == 0
+}
+
+test "what's owed at a cycle's end is forgiven" {
+  var pacing = in_cycle(used: 500)
+  expect pacing.consume(ann, 100) == 50
+  pacing.assist(ann, 20)
+  pacing.end_cycle(:completed, freed: 350)
+  expect pacing.totals() == Totals { charged: 50, paid: 20, forgiven: 30, owed: 0 }
+  expect pacing.used == 250 and pacing.consume(ann, 100) == 0
+}
 
 // Takes the steps, with each number passed through `scale`, and checks the books after each.
 fn audit(settings: Settings, steps: [Step], scale: fn(Int) -> Int) {
@@ -60,10 +91,6 @@ fn audit(settings: Settings, steps: [Step], scale: fn(Int) -> Int) {
   }
 }
 
-fn debts(pacing: Pacer) -> i128 {
-  i128(pacing.owed_by(0)) + pacing.owed_by(1) + pacing.owed_by(2)
-}
-
 test "the books balance with small numbers" (limit: u8, worst: u8, steps: List<Step>) {
   audit(Settings { limit, worst_work: worst }, steps, number => number % 40)
 }
@@ -73,98 +100,6 @@ test "the books balance with any numbers" (settings: Settings, steps: List<Step>
     expect Pacer(settings) fails OverLimit { .. }
   } else {
     audit(settings, steps, number => number)
-  }
-}
-
-test "the trigger moves earlier after any cycle that a request had to wait for" (
-  used: u8,
-  steps: List<Step>,
-  wanted: u8,
-  is_refused_first: Bool,
-  outcome: Outcome,
-) {
-  var pacing = Pacer(Settings { limit: 300, worst_work: 300, used: max(used, 1) })
-  too_much = min(pacing.room() + 1 + wanted, 300)
-  if is_refused_first { expect pacing.consume(0, too_much) fails OverLimit { .. } }
-  pacing.start_cycle()
-  if not is_refused_first { expect pacing.consume(0, too_much) fails OverLimit { .. } }
-
-  // Nothing else that happens in the cycle makes up for it.
-  for step in steps {
-    match step {
-      :consume(who, space) => _ = pacing.consume(who, min(space % 40, pacing.room()))
-      :release(space) => pacing.release(min(space, pacing.used))
-      :background(work) => pacing.background_work(work % 400)
-      :assist(who, work) => pacing.assist(who, work % 40)
-      :start | :end(_, _) => {}
-    }
-  }
-
-  before = pacing.trigger()
-  pacing.end_cycle(outcome, freed: 0)
-  expect pacing.trigger() < before
-}
-
-test "space that's released before any is consumed costs what it would have from the start" (
-  room: u8,
-  releases: List<(u8, u8)>,  // Each is some space, and the background's work before it.
-  expected: u8,
-  bites: List<(Who, u8)>,
-) {
-  freed = releases.sum(((space, _)) => Int(space))
-  settings = Settings { limit: room + freed + 100, worst_work: 1000, expected_work: Int(expected) }
-  var released = Pacer(Settings { ..settings, used: freed + 100 })
-  var free_already = Pacer(Settings { ..settings, used: 100 })
-  released.start_cycle()
-  free_already.start_cycle()
-  for (space, work) in releases {
-    expect released.consume(0, released.room() + 1) fails OverLimit { .. }
-    expect released.consume(0, 0) == 0
-    released.background_work(work)
-    free_already.background_work(work)
-    released.release(space)
-  }
-
-  for (who, bite) in bites {
-    amount = min(Int(bite), released.room())
-    expect released.consume(who, amount) == free_already.consume(who, amount)
-  }
-
-  rest = released.room()
-  expect released.consume(1, rest) == free_already.consume(1, rest)
-  expect released.totals() == free_already.totals() and released.credit() == free_already.credit()
-  if room + freed > 0 { expect released.work_done() + released.totals().owed >= 1000 }
-}
-
-// The producer consumes, or waits if it's in debt. Then it helps, and then the background works.
-data Tick { who: Who, bite: u8, help: u8?, background: u8 }
-
-test "the trigger moves earlier after any cycle whose background mostly paid debts" (
-  used: u8,
-  cycles: List<(List<Tick>, Outcome)>,
-) {
-  goal = 270
-  var pacing = Pacer(Settings { limit: 300, worst_work: 3000, used })
-  for (ticks, outcome) in cycles {
-    pacing.start_cycle()
-    var background = 0, debts_paid: i128 = 0
-    for tick in ticks {
-      if pacing.owed_by(tick.who) == 0 {
-        _ = pacing.consume(tick.who, min(tick.bite % 20, pacing.room()))
-      }
-
-      pacing.assist(tick.who, tick.help else 0)
-      owed_before = debts(pacing)
-      pacing.background_work(tick.background)
-      background += tick.background
-      debts_paid += owed_before - debts(pacing)
-    }
-
-    before = pacing.trigger()
-    pacing.end_cycle(outcome, freed: max(pacing.used - used, 0))
-    if 2 * debts_paid > background {
-      expect pacing.trigger() <= max(before - (goal - before).ceil_div(4), 0)
-    }
   }
 }
 
