@@ -1,7 +1,7 @@
 // Checks the basics: the hard limit, bad reports, the cycles' numbers and when one is due. Each
 // other subject has a file in tests/.
 
-import ./tests/helpers { ann, in_cycle, with_no_guess }
+import ./tests/helpers { ann, in_cycle, with_no_guess, with_used }
 
 test "the README's example gives the numbers that it shows" {
   var pacer = Pacer(Settings { limit: 1000, worst_work: 1000, expected_work: 200 })
@@ -49,6 +49,16 @@ test "reports that make no sense are rejected" {
   expect pacer.background_work(1) fails :no_cycle
   expect pacer.assist(ann, 1) fails :no_cycle
   expect pacer.end_cycle(:completed, freed: 0) fails :no_cycle
+}
+
+test "a report that names a cycle needs one running, then the right one, and then work that fits" {
+  var pacer = with_used(0)
+  expect pacer.background_work_in(0, 1) fails :no_cycle
+  pacer.start_cycle()
+  expect pacer.background_work_in(0, 1) fails :wrong_cycle
+  pacer.background_work_in(1, Int.max_value())
+  expect pacer.background_work_in(2, 1) fails :wrong_cycle
+  expect pacer.background_work_in(1, 1) fails :too_much_work
 }
 
 test "failures say what was wrong" {

@@ -1,7 +1,7 @@
 // Checks debts, credit and the totals, against counts that a user could keep.
 
 import pacer { OverLimit, Pacer, Settings, Totals, Work }
-import ./helpers { Step, Who, ann, bob, debts, in_cycle }
+import ./helpers { Step, Who, ann, bob, cy, debts, in_cycle }
 
 test "nobody is asked to help until the credit is gone" {
   var pacing = in_cycle(used: 500)
@@ -32,6 +32,15 @@ test "a producer that waits is paid, though the one ahead of it is always back i
   }
 
   expect pacing.owed_by(bob) == 0
+}
+
+test "a producer that paid for itself keeps its place among the debtors" {
+  var pacing = in_cycle(used: 500)
+  expect pacing.consume(ann, 20) == 10 and pacing.consume(bob, 20) == 10
+  expect pacing.assist(bob, 10) == 0
+  expect pacing.consume(cy, 20) == 10 and pacing.consume(bob, 300) == 150
+  pacing.background_work(100)
+  expect [ann, bob, cy].map(who => pacing.owed_by(who)) == [0, 60, 10]
 }
 
 test "what's owed at a cycle's end is forgiven" {

@@ -7,6 +7,7 @@ pub const bob = 2
 pub const cy = 3
 pub const di = 4
 pub const ed = 5
+pub const flo = 6
 
 // The goal is 900, and the first trigger is 450.
 pub const usual = Settings { limit: 1000, worst_work: 1000, expected_work: 200 }

@@ -202,3 +202,28 @@ test "without a guess, an empty first cycle leaves the next paced for the worst"
   pacing.end_cycle(:completed, freed: 0)
   expect pacing.expected_work() == 1000
 }
+
+test "an expected work that an abandoned cycle raised is still the guess" {
+  var pacing = with_used(0)
+  cycles = [(Outcome.abandoned, 600, 600), (:completed, 0, 600), (:completed, 100, 100)]
+  for (outcome, work, expected) in cycles {
+    pacing.start_cycle()
+    pacing.background_work(work)
+    pacing.end_cycle(outcome, freed: 0)
+    expect pacing.expected_work() == expected
+  }
+}
+
+test "the longest cycle is never forgotten, even if it was abandoned" {
+  var pacing = with_used(0)
+  for (outcome, work) in [(Outcome.abandoned, 5000), (:completed, 200)] {
+    pacing.start_cycle()
+    pacing.background_work(work)
+    pacing.end_cycle(outcome, freed: 0)
+  }
+
+  expect pacing.expected_work() == 200
+  expect pacing.consume(ann, 900) == 0
+  pacing.start_cycle()
+  expect pacing.consume(ann, 50) == 200 and pacing.consume(bob, 1) == 96
+}

@@ -29,6 +29,15 @@ test "the goal is worked out with the reserve from the settings" {
   expect pacing.trigger() == 1125
 }
 
+test "the worst work doesn't follow the limit" {
+  var pacing = with_used(0)
+  pacing.change_limit(20_000)
+  expect pacing.trigger() == 17_100
+  expect pacing.consume(ann, 17_100) == 0
+  pacing.start_cycle()
+  expect pacing.consume(ann, 2900) == 1000
+}
+
 test "a new limit takes effect at once, unless it's below the space in use" {
   var pacing = with_used(400)
   expect pacing.change_limit(399) fails :limit_below_used
@@ -216,6 +225,19 @@ test "a limit of the space in use stops all writes, even in the middle of a cycl
   pacing.release(200)
   expect pacing.collect_answers() == [granted(cy, 100)] and pacing.owed_by(cy) == 108
   expect pacing.consume(bob, 100) == 843
+}
+
+test "usage can be brought down to a quota by withdrawing, and lowering the limit after a release" {
+  var pacing = with_prices_fixed()
+  pacing.change_limit(600)
+  line_up(edit pacing, [(cy, 100)])
+  expect pacing.withdraw(cy)
+  pacing.release(200)
+  pacing.change_limit(400)
+  expect pacing.consume(bob, 1) fails OverLimit { wanted: 1, room: 0 }
+  expect pacing.collect_answers().is_empty()
+  pacing.release(100)
+  expect pacing.consume(bob, 100) == 950 and pacing.owed_by(ann) == 50
 }
 
 test "a cycle whose limit left it no room asks for nothing, and can still be finished" {

@@ -150,6 +150,25 @@ test "plain consuming can get a request turned away that would have fitted" {
   expect pacing.collect_answers() == [answer]
 }
 
+test "space that's released just after a cycle's end is too late for a waiting request" {
+  var pacing = with_used(900)
+  line_up(edit pacing, [(ann, 300)])
+  pacing.start_cycle()
+  pacing.end_cycle(:completed, freed: 0)
+  pacing.release(500)
+  expect pacing.collect_answers() == [turned_away(ann, 300)] and pacing.used == 400
+}
+
+test "space that's released just before a cycle's end is granted, and the end forgives its charge" {
+  var pacing = with_used(900)
+  line_up(edit pacing, [(ann, 300)])
+  pacing.start_cycle()
+  pacing.release(500)
+  expect pacing.collect_answers() == [granted(ann, 300)] and pacing.owed_by(ann) == 120
+  pacing.end_cycle(:completed, freed: 0)
+  expect pacing.owed_by(ann) == 0 and pacing.totals().forgiven == 120 and pacing.used == 700
+}
+
 test "a request for half of the disk gets past seven small writers within two cycles" {
   live = 300
   large = 0

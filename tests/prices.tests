@@ -1,7 +1,7 @@
 // Checks what space costs during a cycle, under a limit that doesn't move.
 
 import pacer { OverLimit, Pacer, Settings }
-import ./helpers { Who, ann, bob, in_cycle, with_no_guess, with_used }
+import ./helpers { Who, ann, bob, cy, di, ed, flo, in_cycle, with_no_guess, with_used }
 
 test "producers are charged in proportion to what they consume" {
   var pacing = in_cycle(used: 500)
@@ -22,6 +22,14 @@ test "a request that's refused with room left leaves the rest of the worst case 
   expect pacing.consume(ann, 101) fails OverLimit { wanted: 101, room: 100 }
   expect pacing.work_done() == 200 and pacing.totals().owed == 0
   expect pacing.consume(each(ann, bob), 100) == 800
+}
+
+test "producers that wait out their debts can fill the space with no work done" {
+  var pacing = in_cycle(used: 500)
+  for who in [ann, bob, cy, di] { expect pacing.consume(who, 100) == 50 }
+  expect pacing.consume(ed, 100) == 800
+  expect pacing.consume(flo, 1) fails OverLimit { wanted: 1, room: 0 }
+  expect pacing.work_done() == 0
 }
 
 test "a refused producer can finish the cycle unasked, even one that began with no room" {
