@@ -44,7 +44,7 @@ There are none.
 - Background work pays standing debts before any of it becomes credit.
 - Credit lapses at a cycle's end, so every cycle begins with none.
 - Spare work pays debtors in the order they fell into debt. One that pays for itself keeps its place
-  until its turn comes, at the front of the line. If its debt grows there, it goes to the back. Work
+  until its turn comes, at the front of their queue. If its debt grows there, it goes to the back. Work
   that a producer does beyond its own debt is spare work too.
 - Debt never causes a refusal. Only the limit does.
 - Prices are fixed by a cycle's first consumption. A grant is one, and a refused request, a waiting

@@ -185,8 +185,9 @@ pub port type Pacer {
   claim @is_running() or (@credit() == 0 and @totals().owed == 0)
   claim @credit() <= @work_done()
 
-  // Nobody can stay at the front of the line by running up more debt, so each turn ends. One
-  // call can make several grants, and so send everyone to the back. `grant` claims this of each.
+  // Nobody can stay at the front of the debtors' queue by running up more debt, so each turn ends.
+  // One call can make several grants, and so send everyone to the back. `grant` claims this of
+  // each.
   claim every pub method {
     @books.has_not_stretched_a_turn(old @books) or (@is_running() and @granted_since(old self) > 0)
   }
@@ -401,9 +402,9 @@ fn Cycle.follow_limit(edit self, forecast: Forecast, limit: Space, room: Space) 
   @last_limit = limit
   first_room = max(limit - @first_used, 0)
   if @schedule.left() > room {
-    @schedule.squeeze(room, forecast.runway, limit - forecast.goal)
+    @schedule.squeeze(room, forecast.lead, limit - forecast.goal)
   } else if @schedule.left() < first_room - @consumed {
-    @schedule.spread(first_room, @consumed, forecast.runway, limit - forecast.goal)
+    @schedule.spread(first_room, @consumed, forecast.lead, limit - forecast.goal)
   }
 }
 
@@ -690,7 +691,7 @@ fn schedule_for(forecast: Forecast, limit: Space, used: Space) -> Schedule {
   require used <= limit and forecast.goal <= limit
 
   reserve = limit - forecast.goal
-  Schedule(limit - used, forecast.runway, reserve, forecast.expected, forecast.work_to_cover())
+  Schedule(limit - used, forecast.lead, reserve, forecast.expected, forecast.work_to_cover())
 }
 
 // Reports work done in the background. It pays producers' debts first, and the rest is credit.
@@ -835,8 +836,8 @@ pub fn Pacer.end_cycle(edit self, outcome: Outcome, freed: Space) fails BadRepor
 
   // Alone, the background needs `work * consumed / background_work` of space. If that's more than
   // the old trigger left before the goal, the trigger moves earlier, and far enough.
-  spec old_runway = (old self).goal() - old_trigger
-  claim if succeeds and work * consumed > old_runway * background_work {
+  spec old_lead = (old self).goal() - old_trigger
+  claim if succeeds and work * consumed > old_lead * background_work {
     @trigger() < old_trigger or @trigger() == 0
   }
 
@@ -878,7 +879,7 @@ pub fn Pacer.room(self) -> Space { @limit - @used }
 
 // The space in use at which the next cycle is due.
 pub fn Pacer.trigger(self) -> Space {
-  claim result == @goal() - @forecast.runway and result <= @goal() * 95 / 100
+  claim result == @goal() - @forecast.lead and result <= @goal() * 95 / 100
 
   @forecast.trigger()
 }
@@ -924,8 +925,8 @@ spec fn Pacer.cost(self, producer: Producer, amount: Space) -> Int {
 // What the next consumption would pay. That's the cycle's own schedule, unless it's stale.
 spec fn Pacer.prices(self, running: Cycle) -> Schedule {
   first_room = max(@limit - running.first_used, 0)
-  runway = @goal() - @trigger()
-  running.schedule.fitted_to(@room(), first_room, running.consumed, runway, @limit - @goal())
+  lead = @goal() - @trigger()
+  running.schedule.fitted_to(@room(), first_room, running.consumed, lead, @limit - @goal())
 }
 
 spec fn Pacer.has_stale_prices(self) -> Bool {
@@ -970,8 +971,8 @@ spec fn Pacer.accepts(self, work: Work) -> Bool {
 // The cycle's prices are those of one that starts with this much room.
 spec fn Pacer.is_priced_for(self, room: Int) -> Bool {
   running = @cycle else return true
-  runway = @goal() - @trigger()
-  running.schedule.spreads(room, runway, @limit - @goal(), @expected_work(), @worst_case())
+  lead = @goal() - @trigger()
+  running.schedule.spreads(room, lead, @limit - @goal(), @expected_work(), @worst_case())
 }
 
 spec fn Pacer.has_prices_of(self, before: Pacer) -> Bool {

@@ -20,26 +20,26 @@ pub type Forecast {
   // The space in use by which a cycle should be over.
   pub readonly goal: Space,
   // How far short of the goal a cycle should start.
-  pub readonly runway: Space,
+  pub readonly lead: Space,
   pub readonly expected: Work,
   pub readonly worst: Work,
   pub readonly is_guess: Bool = true,
 }
   // The trigger is no later than 95% of the goal.
-  claim @runway <= @goal <= 20 * @runway
+  claim @lead <= @goal <= 20 * @lead
 
 pub fn Forecast.new(goal: Space, expected: Work, worst: Work) -> Forecast {
-  Forecast { goal, runway: goal.ceil_div(2), expected, worst }
+  Forecast { goal, lead: goal.ceil_div(2), expected, worst }
 }
 
-pub fn Forecast.trigger(self) -> Space { @goal - @runway }
+pub fn Forecast.trigger(self) -> Space { @goal - @lead }
 
 // The trigger keeps its distance from the goal, as far as its bounds allow.
 pub fn Forecast.move_goal(edit self, goal: Space) {
   claim @goal == goal and @has_followed_goal(old self)
 
   @goal = goal
-  @runway = @runway.clamp(goal.ceil_div(20), goal)
+  @lead = @lead.clamp(goal.ceil_div(20), goal)
 }
 
 // The work to have charged by the limit. It's at least twice what's expected, so that the reserve
@@ -57,20 +57,20 @@ pub fn Forecast.learn(edit self, seen: Observation) {
   claim if seen.outcome == :completed {
     @expected == seen.work or @expected < old @expected or (old @is_guess and seen.work == 0)
   } else {
-    @expected >= old @expected and @runway >= old @runway
+    @expected >= old @expected and @lead >= old @lead
   }
 
   // If the same cycle comes again, the background can keep up alone, or it starts at once.
   claim seen.work == 0
-    or @runway == @goal
-    or @runway * seen.background_work >= @expected * seen.consumed
+    or @lead == @goal
+    or @lead * seen.background_work >= @expected * seen.consumed
 
-  // A runway that was longer than needed gets shorter, so cleanup doesn't stay too eager.
+  // A lead that was longer than needed gets shorter, so cleanup doesn't stay too eager.
   claim if (old self).had_room_to_spare(seen) {
-    if seen.outcome == :completed and old @runway > @goal.ceil_div(20) {
-      @runway < old @runway
+    if seen.outcome == :completed and old @lead > @goal.ceil_div(20) {
+      @lead < old @lead
     } else {
-      @runway == old @runway
+      @lead == old @lead
     }
   }
 
@@ -79,8 +79,8 @@ pub fn Forecast.learn(edit self, seen: Observation) {
   // Producers that are refused, or that wait out their debts, consume little. That would otherwise
   // look like a quiet cycle.
   fell_behind = seen.late_work > seen.background_work / 2
-  least_move = max(seen.held_up, if fell_behind { @runway.ceil_div(4) } else { 0 })
-  least_runway = if least_move > 0 { @runway + min(least_move, @trigger()) } else { 0 }
+  least_move = max(seen.held_up, if fell_behind { @lead.ceil_div(4) } else { 0 })
+  least_lead = if least_move > 0 { @lead + min(least_move, @trigger()) } else { 0 }
 
   @worst = max(@worst, seen.work)
   match seen.outcome {
@@ -93,16 +93,16 @@ pub fn Forecast.learn(edit self, seen: Observation) {
         @is_guess = false
       }
 
-      @runway = follow(@runway, needed_runway(seen, @expected, @goal))
+      @lead = follow(@lead, needed_lead(seen, @expected, @goal))
     }
     // This only shows the least that the cycle would have taken.
     :abandoned => {
       @expected = max(@expected, seen.work)
-      @runway = max(@runway, needed_runway(seen, @expected, @goal))
+      @lead = max(@lead, needed_lead(seen, @expected, @goal))
     }
   }
 
-  @runway = max(@runway, least_runway)
+  @lead = max(@lead, least_lead)
   proof needs_less(old self, seen, @expected)
 }
 
@@ -116,13 +116,13 @@ fn follow(estimate: Int, sample: Int) -> Int {
 
 // The space that producers would consume while the background did the expected work alone, at the
 // speeds that were seen, and a quarter more.
-fn needed_runway(seen: Observation, expected: Work, goal: Space) -> Space {
-  claim result <= goal and result == ideal_runway(seen, expected, goal)
+fn needed_lead(seen: Observation, expected: Work, goal: Space) -> Space {
+  claim result <= goal and result == ideal_lead(seen, expected, goal)
   claim seen.work == 0
     or result == goal
     or result * seen.background_work >= expected * seen.consumed
 
-  // Some runway is kept through a quiet spell, for when the producers wake up.
+  // Some lead is kept through a quiet spell, for when the producers wake up.
   shortest = goal.ceil_div(20)
   had_no_work = seen.outcome == :completed and seen.work == 0
   if seen.consumed == 0 or had_no_work { return shortest }
@@ -143,33 +143,33 @@ pub spec fn Forecast.has_learned(self, before: Forecast, seen: Observation) -> B
     moved(before.expected, seen.work, seen.outcome)
   }
 
-  usual = moved(before.runway, ideal_runway(seen, expected, @goal), seen.outcome)
-  for_refusals = if seen.held_up > 0 { before.runway + seen.held_up } else { 0 }
-  for_debts = if seen.kept_up() { 0 } else { (5 * before.runway).ceil_div(4) }
+  usual = moved(before.lead, ideal_lead(seen, expected, @goal), seen.outcome)
+  for_refusals = if seen.held_up > 0 { before.lead + seen.held_up } else { 0 }
+  for_debts = if seen.kept_up() { 0 } else { (5 * before.lead).ceil_div(4) }
   @goal == before.goal
     and @worst == max(before.worst, seen.work)
     and @is_guess == (before.is_guess and not (is_complete and seen.work > 0))
     and @expected == expected
-    and @runway == min(max(usual, max(for_refusals, for_debts)), @goal)
+    and @lead == min(max(usual, max(for_refusals, for_debts)), @goal)
 }
 
 // The trigger is as far from the goal as it was, within its bounds, and nothing else is forgotten.
 pub spec fn Forecast.has_followed_goal(self, before: Forecast) -> Bool {
-  @goal - @runway == max(min(@goal - before.runway, @goal * 95 / 100), 0)
+  @goal - @lead == max(min(@goal - before.lead, @goal * 95 / 100), 0)
     and @expected == before.expected
     and @worst == before.worst
     and @is_guess == before.is_guess
 }
 
 // No request was held up, and the background kept up. Alone, it could have done this cycle's work,
-// or the expected work if that's more, within the runway. That leaves a unit of space for rounding,
+// or the expected work if that's more, within the lead. That leaves a unit of space for rounding,
 // and then a quarter more.
 pub spec fn Forecast.had_room_to_spare(self, seen: Observation) -> Bool {
   work = max(seen.work, @expected)
   seen.held_up == 0
     and seen.kept_up()
     and seen.background_work > 0
-    and 5 * (work * seen.consumed + seen.background_work) <= 4 * @runway * seen.background_work
+    and 5 * (work * seen.consumed + seen.background_work) <= 4 * @lead * seen.background_work
 }
 
 // At most half of the background's work paid debts.
@@ -180,7 +180,7 @@ spec fn moved(estimate: Int, sample: Int, outcome: Outcome) -> Int {
   max(sample, if outcome == :completed { (3 * estimate + sample) / 4 } else { estimate })
 }
 
-spec fn ideal_runway(seen: Observation, expected: Int, goal: Int) -> Int {
+spec fn ideal_lead(seen: Observation, expected: Int, goal: Int) -> Int {
   wanted = if seen.consumed == 0 or (seen.outcome == :completed and seen.work == 0) {
     0
   } else if seen.background_work == 0 {
@@ -196,6 +196,6 @@ proof fn needs_less(before: Forecast, seen: Observation, expected: Work) {
   require expected <= max(seen.work, before.expected)
 
   claim if before.had_room_to_spare(seen) {
-    ideal_runway(seen, expected, before.goal) <= max(before.runway - 1, before.goal.ceil_div(20))
+    ideal_lead(seen, expected, before.goal) <= max(before.lead - 1, before.goal.ceil_div(20))
   }
 }

@@ -59,7 +59,7 @@ test "with no background work, the next cycle starts at once" {
   expect forecast.trigger() == 0
 }
 
-test "cycles with no work or no consumption leave a twentieth of the goal as runway" {
+test "cycles with no work or no consumption leave a twentieth of the goal as the lead" {
   var forecast = fresh()
   quiet = each(completed(0, 0, 10), completed(300, 300, 0))
   for _ in 0..30 { forecast.learn(quiet) }

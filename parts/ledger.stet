@@ -11,19 +11,19 @@ pub type Ledger {
   pub readonly forgiven: i128 = 0,
   pub readonly owed: i128 = 0,
   pub readonly credit: Work = 0,
-  // A producer has an entry for as long as it's in the line, even if it has paid in full.
+  // A producer has an entry for as long as it's in the queue, even if it has paid in full.
   debts: Map<Producer, Work> = Map(),
   // The order in which spare work pays debts. It's first come, first served, so that a producer
   // that waits for the background isn't passed by newer ones forever.
-  line: Deque<Producer> = Deque(),
+  queue: Deque<Producer> = Deque(),
 }
   claim @charged == @paid + @forgiven + @owed
   claim @paid >= 0 and @forgiven >= 0
   claim @owed == @debts.values().sum()
   claim @credit == 0 or @owed == 0
-  // Every debtor has a place in the line, and nobody has two.
+  // Every debtor has a place in the queue, and nobody has two.
   claim every producer: Producer {
-    @line.items().count_of(producer) == if @debts.has(producer) { 1 } else { 0 }
+    @queue.items().count_of(producer) == if @debts.has(producer) { 1 } else { 0 }
   }
 
 pub fn Ledger.new() -> Ledger { Ledger {} }
@@ -62,13 +62,13 @@ pub fn Ledger.charge(edit self, producer: Producer, work: Work) {
   if covered == work { return }
 
   // New debt at the front would be paid ahead of everyone who's waiting, again and again.
-  is_first = @line.first() == producer
+  is_first = @queue.first() == producer
   if is_first {
-    @line.pop_front()
-    prove @line.first() != producer  // Nobody has two places.
+    @queue.pop_front()
+    prove @queue.first() != producer  // Nobody has two places.
   }
 
-  if is_first or not @debts.has(producer) { @line.push_back(producer) }
+  if is_first or not @debts.has(producer) { @queue.push_back(producer) }
   @debts.get_or_insert(producer, 0) += work - covered
   @owed += work - covered
 }
@@ -80,7 +80,7 @@ pub fn Ledger.pay(edit self, producer: Producer, work: Work) -> Work {
   spec applied = min(work, (old self).owed_by(producer))
 
   claim never panics
-  claim @line.items() == (old @line).items()
+  claim @queue.items() == (old @queue).items()
   claim result == work - applied and @owed == old @owed - applied
   claim @charged == old @charged and @forgiven == old @forgiven and @credit == old @credit
   claim @owed_by(producer) == (old self).owed_by(producer) - applied
@@ -96,7 +96,7 @@ pub fn Ledger.pay(edit self, producer: Producer, work: Work) -> Work {
   work - payment
 }
 
-// Takes in work that's for everyone. It pays the debts in line, and only the rest becomes credit.
+// Takes in work that's for everyone. It pays the debts in turn, and only the rest becomes credit.
 pub fn Ledger.earn(edit self, work: Work) {
   require work <= Int.max_value() - @credit
 
@@ -110,8 +110,8 @@ pub fn Ledger.earn(edit self, work: Work) {
   claim @has_paid_in_order(old self, helper: none)
 
   var left = work
-  while left > 0 and @line.first() is some(first) {
-    decreases @line.size + left
+  while left > 0 and @queue.first() is some(first) {
+    decreases @queue.size + left
     invariant every producer: Producer {
       0 <= (old self).owed_by(producer) - @owed_by(producer) <= work - left
     }
@@ -121,7 +121,7 @@ pub fn Ledger.earn(edit self, work: Work) {
     left = @pay(first, left)
     if @owed_by(first) == 0 {
       @debts.swap_remove(first)
-      @line.pop_front()
+      @queue.pop_front()
     }
   }
 
@@ -138,26 +138,27 @@ pub fn Ledger.close_cycle(edit self) {
 
 // The claims are written in terms of the definitions below, which are never compiled.
 
-// A producer whose debt grows goes to the back of the line, unless it's still waiting for its turn.
+// A producer whose debt grows goes to the back of the queue, unless it's still waiting for its
+// turn.
 pub spec fn Ledger.has_queued(self, before: Ledger, producer: Producer) -> Bool {
-  line = before.line.items()
+  queue = before.queue.items()
   owes_more = @owed_by(producer) > before.owed_by(producer)
-  if owes_more and before.line.first() == producer {
-    @line.items() == line[1..] + [producer]
-  } else if owes_more and not before.line.has(producer) {
-    @line.items() == line + [producer]
+  if owes_more and before.queue.first() == producer {
+    @queue.items() == queue[1..] + [producer]
+  } else if owes_more and not before.queue.has(producer) {
+    @queue.items() == queue + [producer]
   } else {
-    @line.items() == line
+    @queue.items() == queue
   }
 }
 
-// Producers have left only from the front of the line, and only when paid in full. Nobody behind
+// Producers have left only from the front of the queue, and only when paid in full. Nobody behind
 // the new front has been paid anything, apart from a helper that paid for itself.
 pub spec fn Ledger.has_paid_in_order(self, before: Ledger, helper: Producer?) -> Bool {
-  served = before.line.size - @line.size
-  served >= 0 and @line.items() == before.line.items()[served..] and every producer: Producer {
+  served = before.queue.size - @queue.size
+  served >= 0 and @queue.items() == before.queue.items()[served..] and every producer: Producer {
     not @debts.has(producer)
-      or @line.first() == producer
+      or @queue.first() == producer
       or helper == producer
       or @owed_by(producer) == before.owed_by(producer)
   }
@@ -165,6 +166,6 @@ pub spec fn Ledger.has_paid_in_order(self, before: Ledger, helper: Producer?) ->
 
 // If others are waiting behind it, the producer at the front owes no more than it did.
 pub spec fn Ledger.has_not_stretched_a_turn(self, before: Ledger) -> Bool {
-  first = @line.first() else return true
-  before.line.size <= 1 or @owed_by(first) <= before.owed_by(first)
+  first = @queue.first() else return true
+  before.queue.size <= 1 or @owed_by(first) <= before.owed_by(first)
 }

@@ -14,7 +14,7 @@ test "spare work pays debtors in the order they came, before any becomes credit"
   ledger.earn(7)
   expect [30, 10, 20].map(producer => ledger.owed_by(producer)) == [0, 3, 5]
 
-  ledger.charge(30, 5)  // It goes to the back of the line.
+  ledger.charge(30, 5)  // It goes to the back of the queue.
   ledger.earn(9)
   expect [30, 10, 20].map(producer => ledger.owed_by(producer)) == [4, 0, 0]
   expect ledger.credit == 0
@@ -23,7 +23,7 @@ test "spare work pays debtors in the order they came, before any becomes credit"
   expect ledger.owed == 0 and ledger.credit == 2
 }
 
-test "a producer pays its own debt, wherever it is in the line" {
+test "a producer pays its own debt, wherever it is in the queue" {
   var ledger = Ledger()
   for producer in [1, 2] { ledger.charge(producer, 5) }
   expect ledger.pay(2, 8) == 3
@@ -31,14 +31,14 @@ test "a producer pays its own debt, wherever it is in the line" {
   expect ledger.owed_by(1) == 5 and ledger.owed_by(2) == 0
 }
 
-test "a producer that owes and pays over and over holds one place in the line" {
+test "a producer that owes and pays over and over holds one place in the queue" {
   var ledger = Ledger()
   for _ in 0..100 {
     ledger.charge(1, 5)
     expect ledger.pay(1, 5) == 0
   }
 
-  expect ledger.line.size == 1
+  expect ledger.queue.size == 1
 }
 
 test "a cycle's end forgives debts and drops credit" {

@@ -74,10 +74,10 @@ pub type Schedule { runway: Stretch, reserve: Stretch, past: ProofOnly<Past> = p
   claim 0 <= @past.work <= @past.charged
   claim @past.consumed > 0 or (@past.consumed == 0 and @past.charged == 0)
 
-// `planned_runway` is the runway of a cycle that starts just at the trigger.
+// `lead` is the trigger's distance from the goal.
 pub fn Schedule.new(
   room: Space,
-  planned_runway: Space,
+  lead: Space,
   reserve: Space,
   expected: Work,
   worst: Work,
@@ -86,13 +86,13 @@ pub fn Schedule.new(
 
   claim result.left() == max(room, 1) and result.consumed() == 0
   claim result.work() == worst and result.charged() == 0
-  claim result.spreads(room, planned_runway, reserve, expected, worst)
+  claim result.spreads(room, lead, reserve, expected, worst)
   claim every producer: Producer { result.charged_to(producer) == 0 }
 
   // The work needs some space to be priced on, even if there's no room to consume it.
   space = max(room, 1)
 
-  held_back = reserve_within(space, planned_runway, reserve)
+  held_back = reserve_within(space, lead, reserve)
   runway_work = if held_back == 0 { worst } else { expected }
   Schedule {
     runway: Stretch { space: space - held_back, work: runway_work },
@@ -101,10 +101,10 @@ pub fn Schedule.new(
 }
 
 // A late start borrows from the reserve, or a sliver of runway would bear all the expected work.
-fn reserve_within(room: Space, planned_runway: Space, reserve: Space) -> Space {
+fn reserve_within(room: Space, lead: Space, reserve: Space) -> Space {
   require room > 0
 
-  least_runway = planned_runway.clamp(1, room.ceil_div(2))
+  least_runway = lead.clamp(1, room.ceil_div(2))
   min(reserve, room - least_runway)
 }
 
@@ -113,34 +113,28 @@ pub fn Schedule.left(self) -> Space { @runway.left() + @reserve.left() }
 
 // Squeezes the work that's left into less room than it was priced for. The room is divided as it
 // would be for a new schedule, except that neither stretch grows, since that would put work off.
-pub fn Schedule.squeeze(edit self, room: Space, planned_runway: Space, reserve: Space) {
+pub fn Schedule.squeeze(edit self, room: Space, lead: Space, reserve: Space) {
   require 0 < room < @left()
 
-  claim @is_squeezed_from(old self, room, planned_runway, reserve)
+  claim @is_squeezed_from(old self, room, lead, reserve)
   claim @left() == room and @has_carried_over(old self)
   claim @runway.left() <= (old @runway).left() and @reserve.left() <= (old @reserve).left()
 
-  usual = reserve_within(room, planned_runway, reserve)
+  usual = reserve_within(room, lead, reserve)
   @divide_again(room, held_back: usual.clamp(room - @runway.left(), @reserve.left()))
 }
 
 // Spreads the work that's left over the space that a new schedule for `first_room` would have left
 // after `consumed`. That's divided as it would be there, except that neither stretch shrinks.
-pub fn Schedule.spread(
-  edit self,
-  first_room: Space,
-  consumed: Space,
-  planned_runway: Space,
-  reserve: Space,
-) {
+pub fn Schedule.spread(edit self, first_room: Space, consumed: Space, lead: Space, reserve: Space) {
   require @left() < first_room - consumed
 
-  claim @is_spread_from(old self, first_room, consumed, planned_runway, reserve)
+  claim @is_spread_from(old self, first_room, consumed, lead, reserve)
   claim @left() == first_room - consumed and @has_carried_over(old self)
   claim @runway.left() >= (old @runway).left() and @reserve.left() >= (old @reserve).left()
 
   space = first_room - consumed
-  usual = reserve_within(first_room, planned_runway, reserve)
+  usual = reserve_within(first_room, lead, reserve)
   @divide_again(space, held_back: usual.clamp(@reserve.left(), space - @runway.left()))
 }
 
@@ -238,12 +232,12 @@ pub spec fn Schedule.most_charged_to(self, producer: Producer) -> Int {
 pub spec fn Schedule.spreads(
   self,
   room: Int,
-  planned_runway: Int,
+  lead: Int,
   reserve: Int,
   expected: Int,
   worst: Int,
 ) -> Bool {
-  @reserve.space == min(reserve, max(room / 2, room - max(planned_runway, 1)))
+  @reserve.space == min(reserve, max(room / 2, room - max(lead, 1)))
     and @runway.space == max(room, 1) - @reserve.space
     and @runway.work == (if @reserve.space > 0 { expected } else { worst })
     and @reserve.work == worst - @runway.work
@@ -254,10 +248,10 @@ spec fn Schedule.is_squeezed_from(
   self,
   before: Schedule,
   room: Int,
-  planned_runway: Int,
+  lead: Int,
   reserve: Int,
 ) -> Bool {
-  usual = min(reserve, max(room / 2, room - max(planned_runway, 1)))
+  usual = min(reserve, max(room / 2, room - max(lead, 1)))
   @reserve.space == min(max(usual, room - before.runway.left()), before.reserve.left())
     and @runway.space == room - @reserve.space
     and @has_work_left_by(before)
@@ -269,11 +263,11 @@ spec fn Schedule.is_spread_from(
   before: Schedule,
   first_room: Int,
   consumed: Int,
-  planned_runway: Int,
+  lead: Int,
   reserve: Int,
 ) -> Bool {
   space = first_room - consumed
-  first_reserve = min(reserve, max(first_room / 2, first_room - max(planned_runway, 1)))
+  first_reserve = min(reserve, max(first_room / 2, first_room - max(lead, 1)))
   usual = max(first_room - first_reserve - consumed, 0)
   @runway.space == min(max(usual, before.runway.left()), space - before.reserve.left())
     and @reserve.space == space - @runway.space
@@ -307,14 +301,14 @@ pub fn Schedule.fitted_to(
   room: Space,
   first_room: Space,
   consumed: Space,
-  planned_runway: Space,
+  lead: Space,
   reserve: Space,
 ) -> Schedule {
   var fitted = copy self
   if 0 < room < @left() {
-    fitted.squeeze(room, planned_runway, reserve)
+    fitted.squeeze(room, lead, reserve)
   } else if @left() < first_room - consumed {
-    fitted.spread(first_room, consumed, planned_runway, reserve)
+    fitted.spread(first_room, consumed, lead, reserve)
   }
 
   fitted

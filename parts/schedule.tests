@@ -1,6 +1,6 @@
 // The runway is 800 at a half each, and the reserve is 200 at 3 each.
 fn usual() -> Schedule {
-  Schedule(room: 1000, planned_runway: 800, reserve: 200, expected: 400, worst: 1000)
+  Schedule(room: 1000, lead: 800, reserve: 200, expected: 400, worst: 1000)
 }
 
 test "the runway pays for the expected work, and the reserve for the rest" {
@@ -25,21 +25,20 @@ test "space costs the same in pieces as all at once" (pieces: List<u8>) {
 }
 
 test "a late start leaves half of the room as runway" {
-  var schedule = Schedule(room: 100, planned_runway: 800, reserve: 200, expected: 400, worst: 1000)
+  var schedule = Schedule(room: 100, lead: 800, reserve: 200, expected: 400, worst: 1000)
   expect schedule.consume(1, 1) == 8
   expect schedule.consume(1, 49) == 392
   expect schedule.consume(1, 1) == 12
 }
 
-test "a late start borrows no more of the reserve than makes up the planned runway" {
-  var schedule = Schedule(room: 100, planned_runway: 40, reserve: 200, expected: 400, worst: 1000)
+test "a late start borrows no more of the reserve than makes up the lead" {
+  var schedule = Schedule(room: 100, lead: 40, reserve: 200, expected: 400, worst: 1000)
   expect schedule.consume(1, 40) == 400
   expect schedule.consume(1, 1) == 10
 }
 
 test "with no room for a reserve, the first unit pays for the worst case" {
-  var schedule =
-    Schedule(room: each(0, 1), planned_runway: 800, reserve: 200, expected: 400, worst: 1000)
+  var schedule = Schedule(room: each(0, 1), lead: 800, reserve: 200, expected: 400, worst: 1000)
   expect schedule.consume(1, 0) == 0
   expect schedule.consume(1, 1) == 1000
 }
@@ -47,21 +46,20 @@ test "with no room for a reserve, the first unit pays for the worst case" {
 test "a spread doesn't shrink the reserve, though a new schedule would have less" {
   var schedule = usual()
   _ = schedule.consume(1, 100)
-  schedule.spread(first_room: 1100, consumed: 100, planned_runway: 800, reserve: 50)
+  schedule.spread(first_room: 1100, consumed: 100, lead: 800, reserve: 50)
   expect schedule.consume(1, 800) == 350 and schedule.consume(1, 100) == 300
 }
 
 test "a spread doesn't shrink the runway, though a new schedule would have less" {
   var schedule = usual()
   _ = schedule.consume(1, 100)
-  schedule.spread(first_room: 1100, consumed: 100, planned_runway: 500, reserve: 500)
+  schedule.spread(first_room: 1100, consumed: 100, lead: 500, reserve: 500)
   expect schedule.consume(1, 700) == 350 and schedule.consume(1, 100) == 200
 }
 
 test "the largest numbers are priced exactly" {
   most = Int.max_value()
-  var schedule =
-    Schedule(room: most, planned_runway: 1, reserve: 1, expected: most - 1, worst: most)
+  var schedule = Schedule(room: most, lead: 1, reserve: 1, expected: most - 1, worst: most)
   expect schedule.consume(1, most - 2) == most - 2
   expect schedule.consume(1, 2) == 2
 }

@@ -50,7 +50,7 @@ type Cycle {
   assisted: Int = 0,
   credit: Int = 0,
   debts: [Int; 3] = [0; 3],
-  line: List<Who> = [],
+  debtors: List<Who> = [],
 }
 
 type Model {
@@ -217,8 +217,8 @@ fn Model.consume(edit self, who: Who, amount: Int) -> Response {
       @paid += 1
     } else {
       cycle.debts[who] += 1
-      if cycle.line.first() == who { _ = cycle.line.remove(0) }
-      cycle.line.push_unique(who)
+      if cycle.debtors.first() == who { _ = cycle.debtors.remove(0) }
+      cycle.debtors.push_unique(who)
     }
   }
 
@@ -276,10 +276,10 @@ fn Cycle.bill(self, who: Who) -> Int {
 
 // Spends one unit of spare work, and returns how much debt it paid.
 fn Cycle.spend_unit(edit self) -> Int {
-  while @line.first() is some(first) {
+  while @debtors.first() is some(first) {
     payment = min(@debts[first], 1)
     @debts[first] -= payment
-    if @debts[first] == 0 { _ = @line.remove(0) }
+    if @debts[first] == 0 { _ = @debtors.remove(0) }
     if payment > 0 { return payment }
   }
 
