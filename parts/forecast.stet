@@ -22,7 +22,9 @@ pub type Forecast {
   // How far short of the goal a cycle should start.
   pub readonly lead: Space,
   pub readonly expected: Work,
+  // The user's worst work, or the longest cycle so far if that's more.
   pub readonly worst: Work,
+  // The expected work is a guess until a cycle is completed with some.
   pub readonly is_guess: Bool = true,
 }
   // The trigger is no later than 95% of the goal.
@@ -39,8 +41,11 @@ pub fn Forecast.move_goal(edit self, goal: Space) {
   claim @goal == goal and @has_followed_goal(old self)
 
   @goal = goal
-  @lead = @lead.clamp(goal.ceil_div(20), goal)
+  @lead = @lead.clamp(shortest_lead(goal), goal)
 }
+
+// A twentieth of the goal is kept even through a quiet spell, for when the producers wake up.
+fn shortest_lead(goal: Space) -> Space { goal.ceil_div(20) }
 
 // The work to have charged by the limit. It's at least twice what's expected, so that the reserve
 // isn't free when the user's worst case proves too low. No cycle's work can exceed an Int.
@@ -52,13 +57,10 @@ pub fn Forecast.work_to_cover(self) -> Work {
 }
 
 pub fn Forecast.learn(edit self, seen: Observation) {
-  claim @goal == old @goal and @worst == max(old @worst, seen.work)
+  claim @has_learned(old self, seen)
+
+  // The estimate covers this cycle, and is never raised past it.
   claim seen.work <= @expected <= max(old @expected, seen.work)
-  claim if seen.outcome == :completed {
-    @expected == seen.work or @expected < old @expected or (old @is_guess and seen.work == 0)
-  } else {
-    @expected >= old @expected and @lead >= old @lead
-  }
 
   // If the same cycle comes again, the background can keep up alone, or it starts at once.
   claim seen.work == 0
@@ -74,44 +76,42 @@ pub fn Forecast.learn(edit self, seen: Observation) {
     }
   }
 
-  claim @has_learned(old self, seen)
-
-  // Producers that are refused, or that wait out their debts, consume little. That would otherwise
-  // look like a quiet cycle.
-  fell_behind = seen.late_work > seen.background_work / 2
-  least_move = max(seen.held_up, if fell_behind { @lead.ceil_div(4) } else { 0 })
-  least_lead = if least_move > 0 { @lead + min(least_move, @trigger()) } else { 0 }
-
-  @worst = max(@worst, seen.work)
-  match seen.outcome {
-    :completed => {
-      // A cycle with nothing to do says too little to replace the guess.
-      if not @is_guess {
-        @expected = follow(@expected, seen.work)
-      } else if seen.work > 0 {
-        @expected = seen.work
-        @is_guess = false
-      }
-
-      @lead = follow(@lead, needed_lead(seen, @expected, @goal))
-    }
-    // This only shows the least that the cycle would have taken.
-    :abandoned => {
-      @expected = max(@expected, seen.work)
-      @lead = max(@lead, needed_lead(seen, @expected, @goal))
-    }
-  }
-
-  @lead = max(@lead, least_lead)
+  @learn_work(seen)
+  usual = follow(@lead, needed_lead(seen, @expected, @goal), seen.outcome)
+  @lead = max(usual, @lead_after_delays(seen))
   proof needs_less(old self, seen, @expected)
+}
+
+fn Forecast.learn_work(edit self, seen: Observation) {
+  @worst = max(@worst, seen.work)
+  if not @is_guess or seen.outcome == :abandoned {
+    @expected = follow(@expected, seen.work, seen.outcome)
+  } else if seen.work > 0 {
+    // A cycle with nothing to do would say too little to replace the guess.
+    @expected = seen.work
+    @is_guess = false
+  }
 }
 
 // Rises at once, and falls by a quarter of the gap. An estimate that's too low holds producers up,
 // while one that's too high only starts cleanup a little early.
-fn follow(estimate: Int, sample: Int) -> Int {
+fn follow(estimate: Int, sample: Int, outcome: Outcome) -> Int {
   require estimate >= 0 and sample >= 0
 
-  if sample >= estimate { sample } else { estimate - (estimate - sample).ceil_div(4) }
+  if sample >= estimate { return sample }
+  match outcome {
+    :completed => estimate - (estimate - sample).ceil_div(4)
+    :abandoned => estimate  // This only shows the least that the cycle would have taken.
+  }
+}
+
+// The least lead after a cycle that delayed producers, or 0 after any other. Those that are
+// refused, or that wait out their debts, consume little, which would otherwise look like a quiet
+// cycle.
+fn Forecast.lead_after_delays(self, seen: Observation) -> Space {
+  fell_behind = seen.late_work > seen.background_work / 2
+  least_move = max(seen.held_up, if fell_behind { @lead.ceil_div(4) } else { 0 })
+  if least_move > 0 { @lead + min(least_move, @trigger()) } else { 0 }
 }
 
 // The space that producers would consume while the background did the expected work alone, at the
@@ -122,8 +122,7 @@ fn needed_lead(seen: Observation, expected: Work, goal: Space) -> Space {
     or result == goal
     or result * seen.background_work >= expected * seen.consumed
 
-  // Some lead is kept through a quiet spell, for when the producers wake up.
-  shortest = goal.ceil_div(20)
+  shortest = shortest_lead(goal)
   had_no_work = seen.outcome == :completed and seen.work == 0
   if seen.consumed == 0 or had_no_work { return shortest }
   if seen.background_work == 0 { return goal }
@@ -133,7 +132,7 @@ fn needed_lead(seen: Observation, expected: Work, goal: Space) -> Space {
 }
 
 // The claims are written in terms of the definitions below, which are never compiled. They say
-// again what NOTES.md says, and mustn't call the code that they check.
+// again what README.md and NOTES.md say, and mustn't call the code that they check.
 
 pub spec fn Forecast.has_learned(self, before: Forecast, seen: Observation) -> Bool {
   is_complete = seen.outcome == :completed

@@ -4,7 +4,7 @@ fn completed(work: Work, background_work: Work, consumed: Space) -> Observation 
   Observation { outcome: :completed, work, background_work, consumed }
 }
 
-test "the first cycle replaces the guess, and then the estimate rises at once and falls slowly" {
+test "some completed work replaces the guess, and then the estimate rises at once and falls slowly" {
   var forecast = fresh()
   for (work, expected) in [(100, 100), (300, 300), (100, 250), (100, 212)] {
     forecast.learn(completed(work, work, 0))
