@@ -10,7 +10,7 @@ must only panic explicitly
 
 import ./parts/forecast { Forecast, Observation }
 import ./parts/ledger { Ledger }
-import ./parts/schedule { Schedule }
+import ./parts/schedule { Plan, Schedule }
 import ./parts/units
 import ./parts/waiting { Request, WaitingLine }
 
@@ -397,14 +397,15 @@ pub fn Pacer.consume(edit self, producer: Producer, amount: Space) -> Work fails
 // A lower limit may have taken room that the prices counted on, and under a higher one the cycle
 // would have had more space to price.
 fn Cycle.follow_limit(edit self, forecast: Forecast, limit: Space, room: Space) {
-  require room > 0 and forecast.goal <= limit
+  require 0 < room <= limit and forecast.goal <= limit
 
   @last_limit = limit
-  first_room = max(limit - @first_used, 0)
-  if @schedule.left() > room {
-    @schedule.squeeze(room, forecast.lead, limit - forecast.goal)
-  } else if @schedule.left() < first_room - @consumed {
-    @schedule.spread(first_room, @consumed, forecast.lead, limit - forecast.goal)
+  now = plan_for(forecast, limit, used: limit - room)
+  at_start = plan_for(forecast, limit, used: @first_used)
+  if @schedule.left() > now.room {
+    @schedule.squeeze(now)
+  } else if @schedule.left() < at_start.room - @consumed {
+    @schedule.spread(at_start, @consumed)
   }
 }
 
@@ -636,7 +637,7 @@ fn Cycle.price_again(edit self, forecast: Forecast, limit: Space, used: Space) {
 
   proof schedule.nothing_is_charged_at_first(@schedule)
   if @consumed > 0 { return }
-  @schedule = schedule_for(forecast, limit, used)
+  @schedule = Schedule(plan_for(forecast, limit, used))
   @first_used = used
 }
 
@@ -675,7 +676,7 @@ pub fn Pacer.start_cycle(edit self) fails BadReport {
   if @is_running() { fail :cycle_running }
   @cycles_started = @cycles_started.checked_add(1) else panic("it takes 2^63 cycles to fill an Int")
   @cycle = Cycle {
-    schedule: schedule_for(@forecast, @limit, @used),
+    schedule: Schedule(plan_for(@forecast, @limit, @used)),
     first_used: @used,
     held_up: @refused,
   }
@@ -686,12 +687,18 @@ pub fn Pacer.start_cycle(edit self) fails BadReport {
   @hold_up_front()
 }
 
-// The prices for a cycle that starts with this much space in use.
-fn schedule_for(forecast: Forecast, limit: Space, used: Space) -> Schedule {
-  require used <= limit and forecast.goal <= limit
+// The plan for a cycle that starts with this much space in use. The limit may have fallen below
+// that.
+fn plan_for(forecast: Forecast, limit: Space, used: Space) -> Plan {
+  require forecast.goal <= limit
 
-  reserve = limit - forecast.goal
-  Schedule(limit - used, forecast.lead, reserve, forecast.expected, forecast.work_to_cover())
+  Plan {
+    room: max(limit - used, 0),
+    lead: forecast.lead,
+    reserve: limit - forecast.goal,
+    expected: forecast.expected,
+    worst: forecast.work_to_cover(),
+  }
 }
 
 // Reports work done in the background. It pays producers' debts first, and the rest is credit.
@@ -924,9 +931,19 @@ spec fn Pacer.cost(self, producer: Producer, amount: Space) -> Int {
 
 // What the next consumption would pay. That's the cycle's own schedule, unless it's stale.
 spec fn Pacer.prices(self, running: Cycle) -> Schedule {
-  first_room = max(@limit - running.first_used, 0)
-  lead = @goal() - @trigger()
-  running.schedule.fitted_to(@room(), first_room, running.consumed, lead, @limit - @goal())
+  at_start = @plan(room: max(@limit - running.first_used, 0))
+  running.schedule.fitted_to(now: @plan(@room()), at_start, running.consumed)
+}
+
+// The plan for a cycle that starts with this much room.
+spec fn Pacer.plan(self, room: Space) -> Plan {
+  Plan {
+    room,
+    lead: @goal() - @trigger(),
+    reserve: @limit - @goal(),
+    expected: @expected_work(),
+    worst: @worst_case(),
+  }
 }
 
 spec fn Pacer.has_stale_prices(self) -> Bool {
@@ -969,10 +986,9 @@ spec fn Pacer.accepts(self, work: Work) -> Bool {
 }
 
 // The cycle's prices are those of one that starts with this much room.
-spec fn Pacer.is_priced_for(self, room: Int) -> Bool {
+spec fn Pacer.is_priced_for(self, room: Space) -> Bool {
   running = @cycle else return true
-  lead = @goal() - @trigger()
-  running.schedule.spreads(room, lead, @limit - @goal(), @expected_work(), @worst_case())
+  running.schedule.is_priced_by(@plan(room))
 }
 
 spec fn Pacer.has_prices_of(self, before: Pacer) -> Bool {

@@ -5,6 +5,24 @@
 
 import ./units { Producer, Space, Work }
 
+// All that a new schedule is worked out from.
+pub data Plan {
+  room: Space,
+  // The trigger's distance from the goal, which is the runway of a cycle that starts just on time.
+  lead: Space,
+  // The space between the goal and the limit.
+  reserve: Space,
+  expected: Work,
+  worst: Work,
+}
+
+// A late start borrows from the reserve, or a sliver of runway would bear all the expected work.
+fn Plan.reserve_that_fits(self) -> Space {
+  if @room == 0 { return 0 }
+  least_runway = @lead.clamp(1, @room.ceil_div(2))
+  min(@reserve, @room - least_runway)
+}
+
 // Some space, and the work that consuming all of it pays for.
 type Stretch {
   space: Space,
@@ -74,67 +92,53 @@ pub type Schedule { runway: Stretch, reserve: Stretch, past: ProofOnly<Past> = p
   claim 0 <= @past.work <= @past.charged
   claim @past.consumed > 0 or (@past.consumed == 0 and @past.charged == 0)
 
-// `lead` is the trigger's distance from the goal.
-pub fn Schedule.new(
-  room: Space,
-  lead: Space,
-  reserve: Space,
-  expected: Work,
-  worst: Work,
-) -> Schedule {
-  require expected <= worst
+pub fn Schedule.new(plan: Plan) -> Schedule {
+  require plan.expected <= plan.worst
 
-  claim result.left() == max(room, 1) and result.consumed() == 0
-  claim result.work() == worst and result.charged() == 0
-  claim result.spreads(room, lead, reserve, expected, worst)
+  claim result.left() == max(plan.room, 1) and result.consumed() == 0
+  claim result.work() == plan.worst and result.charged() == 0
+  claim result.is_priced_by(plan)
   claim every producer: Producer { result.charged_to(producer) == 0 }
 
   // The work needs some space to be priced on, even if there's no room to consume it.
-  space = max(room, 1)
+  space = max(plan.room, 1)
 
-  held_back = reserve_within(space, lead, reserve)
-  runway_work = if held_back == 0 { worst } else { expected }
+  held_back = plan.reserve_that_fits()
+  runway_work = if held_back == 0 { plan.worst } else { plan.expected }
   Schedule {
     runway: Stretch { space: space - held_back, work: runway_work },
-    reserve: Stretch { space: held_back, work: worst - runway_work },
+    reserve: Stretch { space: held_back, work: plan.worst - runway_work },
   }
-}
-
-// A late start borrows from the reserve, or a sliver of runway would bear all the expected work.
-fn reserve_within(room: Space, lead: Space, reserve: Space) -> Space {
-  require room > 0
-
-  least_runway = lead.clamp(1, room.ceil_div(2))
-  min(reserve, room - least_runway)
 }
 
 // The space that still has a price.
 pub fn Schedule.left(self) -> Space { @runway.left() + @reserve.left() }
 
-// Squeezes the work that's left into less room than it was priced for. The room is divided as it
-// would be for a new schedule, except that neither stretch grows, since that would put work off.
-pub fn Schedule.squeeze(edit self, room: Space, lead: Space, reserve: Space) {
-  require 0 < room < @left()
+// Squeezes the work that's left into the plan's room, which is less than it was priced for. That's
+// divided as a new schedule's would be, except that neither stretch grows, which would put work
+// off.
+pub fn Schedule.squeeze(edit self, plan: Plan) {
+  require 0 < plan.room < @left()
 
-  claim @is_squeezed_from(old self, room, lead, reserve)
-  claim @left() == room and @has_carried_over(old self)
+  claim @is_squeezed_from(old self, plan)
+  claim @left() == plan.room and @has_carried_over(old self)
   claim @runway.left() <= (old @runway).left() and @reserve.left() <= (old @reserve).left()
 
-  usual = reserve_within(room, lead, reserve)
-  @divide_again(room, held_back: usual.clamp(room - @runway.left(), @reserve.left()))
+  usual = plan.reserve_that_fits()
+  @divide_again(plan.room, held_back: usual.clamp(plan.room - @runway.left(), @reserve.left()))
 }
 
-// Spreads the work that's left over the space that a new schedule for `first_room` would have left
+// Spreads the work that's left over the space that a new schedule for the plan would have left
 // after `consumed`. That's divided as it would be there, except that neither stretch shrinks.
-pub fn Schedule.spread(edit self, first_room: Space, consumed: Space, lead: Space, reserve: Space) {
-  require @left() < first_room - consumed
+pub fn Schedule.spread(edit self, plan: Plan, consumed: Space) {
+  require @left() < plan.room - consumed
 
-  claim @is_spread_from(old self, first_room, consumed, lead, reserve)
-  claim @left() == first_room - consumed and @has_carried_over(old self)
+  claim @is_spread_from(old self, plan, consumed)
+  claim @left() == plan.room - consumed and @has_carried_over(old self)
   claim @runway.left() >= (old @runway).left() and @reserve.left() >= (old @reserve).left()
 
-  space = first_room - consumed
-  usual = reserve_within(first_room, lead, reserve)
+  space = plan.room - consumed
+  usual = plan.reserve_that_fits()
   @divide_again(space, held_back: usual.clamp(@reserve.left(), space - @runway.left()))
 }
 
@@ -228,47 +232,29 @@ pub spec fn Schedule.most_charged_to(self, producer: Producer) -> Int {
   @past.work + @charged_to(producer)
 }
 
+// The reserve of a new schedule.
+spec fn Plan.first_reserve(self) -> Int { min(@reserve, max(@room / 2, @room - max(@lead, 1))) }
+
 // The expected work is on the runway, and the rest of the worst case is on the reserve.
-pub spec fn Schedule.spreads(
-  self,
-  room: Int,
-  lead: Int,
-  reserve: Int,
-  expected: Int,
-  worst: Int,
-) -> Bool {
-  @reserve.space == min(reserve, max(room / 2, room - max(lead, 1)))
-    and @runway.space == max(room, 1) - @reserve.space
-    and @runway.work == (if @reserve.space > 0 { expected } else { worst })
-    and @reserve.work == worst - @runway.work
+pub spec fn Schedule.is_priced_by(self, plan: Plan) -> Bool {
+  @reserve.space == plan.first_reserve()
+    and @runway.space == max(plan.room, 1) - @reserve.space
+    and @runway.work == (if @reserve.space > 0 { plan.expected } else { plan.worst })
+    and @reserve.work == plan.worst - @runway.work
 }
 
 // The reserve is a new schedule's, as far as neither stretch grows.
-spec fn Schedule.is_squeezed_from(
-  self,
-  before: Schedule,
-  room: Int,
-  lead: Int,
-  reserve: Int,
-) -> Bool {
-  usual = min(reserve, max(room / 2, room - max(lead, 1)))
-  @reserve.space == min(max(usual, room - before.runway.left()), before.reserve.left())
-    and @runway.space == room - @reserve.space
+spec fn Schedule.is_squeezed_from(self, before: Schedule, plan: Plan) -> Bool {
+  usual = plan.first_reserve()
+  @reserve.space == min(max(usual, plan.room - before.runway.left()), before.reserve.left())
+    and @runway.space == plan.room - @reserve.space
     and @has_work_left_by(before)
 }
 
 // The runway is what a new schedule's would have left, as far as neither stretch shrinks.
-spec fn Schedule.is_spread_from(
-  self,
-  before: Schedule,
-  first_room: Int,
-  consumed: Int,
-  lead: Int,
-  reserve: Int,
-) -> Bool {
-  space = first_room - consumed
-  first_reserve = min(reserve, max(first_room / 2, first_room - max(lead, 1)))
-  usual = max(first_room - first_reserve - consumed, 0)
+spec fn Schedule.is_spread_from(self, before: Schedule, plan: Plan, consumed: Int) -> Bool {
+  space = plan.room - consumed
+  usual = max(plan.room - plan.first_reserve() - consumed, 0)
   @runway.space == min(max(usual, before.runway.left()), space - before.reserve.left())
     and @reserve.space == space - @runway.space
     and @has_work_left_by(before)
@@ -294,21 +280,15 @@ spec fn Schedule.has_carried_over(self, before: Schedule) -> Bool {
     }
 }
 
-// The prices that hold in this much room, for a cycle that could have started with `first_room`.
-// This is code, since a spec can't edit, but only claims call it.
-pub fn Schedule.fitted_to(
-  self,
-  room: Space,
-  first_room: Space,
-  consumed: Space,
-  lead: Space,
-  reserve: Space,
-) -> Schedule {
+// The prices that hold now, given the plans for a cycle that starts now and for this one's start.
+// This is code, since a spec can't edit, but only claims call it. It checks `Cycle.follow_limit`,
+// so the two must stay apart.
+pub fn Schedule.fitted_to(self, now: Plan, at_start: Plan, consumed: Space) -> Schedule {
   var fitted = copy self
-  if 0 < room < @left() {
-    fitted.squeeze(room, lead, reserve)
-  } else if @left() < first_room - consumed {
-    fitted.spread(first_room, consumed, lead, reserve)
+  if 0 < now.room < @left() {
+    fitted.squeeze(now)
+  } else if @left() < at_start.room - consumed {
+    fitted.spread(at_start, consumed)
   }
 
   fitted

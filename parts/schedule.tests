@@ -1,10 +1,8 @@
 // The runway is 800 at a half each, and the reserve is 200 at 3 each.
-fn usual() -> Schedule {
-  Schedule(room: 1000, lead: 800, reserve: 200, expected: 400, worst: 1000)
-}
+const usual = Plan { room: 1000, lead: 800, reserve: 200, expected: 400, worst: 1000 }
 
 test "the runway pays for the expected work, and the reserve for the rest" {
-  var schedule = usual()
+  var schedule = Schedule(usual)
   expect schedule.consume(1, 100) == 50
   expect schedule.consume(2, 690) == 345
   expect schedule.consume(1, 20) == 5 + 30
@@ -13,53 +11,53 @@ test "the runway pays for the expected work, and the reserve for the rest" {
 }
 
 test "producers that take turns share the rounding" {
-  var schedule = usual(), charged = [0, 0]
+  var schedule = Schedule(usual), charged = [0, 0]
   for turn in 0..200 { charged[turn % 2] += schedule.consume(turn % 2, 1) }
   expect charged == [50, 50]
 }
 
 test "space costs the same in pieces as all at once" (pieces: List<u8>) {
-  var in_pieces = usual(), at_once = usual(), charged = 0
+  var in_pieces = Schedule(usual), at_once = Schedule(usual), charged = 0
   for piece in pieces { charged += in_pieces.consume(1, piece) }
   expect charged == at_once.consume(1, pieces.sum(piece => Int(piece)))
 }
 
 test "a late start leaves half of the room as runway" {
-  var schedule = Schedule(room: 100, lead: 800, reserve: 200, expected: 400, worst: 1000)
+  var schedule = Schedule(Plan { ..usual, room: 100 })
   expect schedule.consume(1, 1) == 8
   expect schedule.consume(1, 49) == 392
   expect schedule.consume(1, 1) == 12
 }
 
 test "a late start borrows no more of the reserve than makes up the lead" {
-  var schedule = Schedule(room: 100, lead: 40, reserve: 200, expected: 400, worst: 1000)
+  var schedule = Schedule(Plan { ..usual, room: 100, lead: 40 })
   expect schedule.consume(1, 40) == 400
   expect schedule.consume(1, 1) == 10
 }
 
 test "with no room for a reserve, the first unit pays for the worst case" {
-  var schedule = Schedule(room: each(0, 1), lead: 800, reserve: 200, expected: 400, worst: 1000)
+  var schedule = Schedule(Plan { ..usual, room: each(0, 1) })
   expect schedule.consume(1, 0) == 0
   expect schedule.consume(1, 1) == 1000
 }
 
 test "a spread doesn't shrink the reserve, though a new schedule would have less" {
-  var schedule = usual()
+  var schedule = Schedule(usual)
   _ = schedule.consume(1, 100)
-  schedule.spread(first_room: 1100, consumed: 100, lead: 800, reserve: 50)
+  schedule.spread(Plan { ..usual, room: 1100, reserve: 50 }, consumed: 100)
   expect schedule.consume(1, 800) == 350 and schedule.consume(1, 100) == 300
 }
 
 test "a spread doesn't shrink the runway, though a new schedule would have less" {
-  var schedule = usual()
+  var schedule = Schedule(usual)
   _ = schedule.consume(1, 100)
-  schedule.spread(first_room: 1100, consumed: 100, lead: 500, reserve: 500)
+  schedule.spread(Plan { ..usual, room: 1100, lead: 500, reserve: 500 }, consumed: 100)
   expect schedule.consume(1, 700) == 350 and schedule.consume(1, 100) == 200
 }
 
 test "the largest numbers are priced exactly" {
   most = Int.max_value()
-  var schedule = Schedule(room: most, lead: 1, reserve: 1, expected: most - 1, worst: most)
+  var schedule = Schedule(Plan { room: most, lead: 1, reserve: 1, expected: most - 1, worst: most })
   expect schedule.consume(1, most - 2) == most - 2
   expect schedule.consume(1, 2) == 2
 }
