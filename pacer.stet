@@ -8,6 +8,7 @@ pub module
 // Tasks may share a pacer, and a panic in a shared value ends the whole program.
 must only panic explicitly
 
+import ./parts/cycle { Cycle }
 import ./parts/forecast { Forecast, Observation }
 import ./parts/ledger { Ledger }
 import ./parts/schedule { Plan, Schedule }
@@ -73,25 +74,6 @@ BadReport is Shown {
     }
   }
 }
-
-type Cycle {
-  schedule: Schedule,
-  // The space in use before the first consumption. A release after that doesn't lower it.
-  first_used: Space,
-  // The limit under which the cycle last consumed, or 0 if it hasn't yet.
-  last_limit: Space = 0,
-  work: Work = 0,
-  background_work: Work = 0,
-  // The part of the background's work that paid debts, and so came too late to be credit.
-  late_work: Work = 0,
-  // Releases let this outgrow the room that the schedule prices. It stops at the largest Int, which
-  // loses nothing, since the forecast treats all amounts from the goal up alike.
-  consumed: Space = 0,
-  // The largest request that had to wait for this cycle, even if there's room for it now. It was
-  // either refused, or left at the front of the line.
-  held_up: Space,
-}
-  claim @late_work <= @background_work <= @work
 
 pub port type Pacer {
   pub readonly limit: Space,
@@ -220,7 +202,6 @@ pub port type Pacer {
   }
 
   claim if @cycle is some(running) { @has_new_mess == (running.consumed > 0) }
-  claim if @cycle is some(running) { (running.consumed > 0) == (running.schedule.consumed() > 0) }
 
   // The space that a higher limit spreads prices over is never more than the room.
   claim if @cycle is some(running) { @used <= running.first_used + running.consumed }
@@ -316,7 +297,7 @@ pub fn Pacer.consume(edit self, producer: Producer, amount: Space) -> Work fails
   }
 
   claim if fails and @cycle is some(now) and old @cycle is some(before) {
-    identical(now, Cycle { ..before, held_up: now.held_up })
+    now.has_changed_only_held_up(before)
   }
 
   claim if succeeds { @used == old @used + amount and result == @owed_by(producer) }
@@ -373,7 +354,7 @@ pub fn Pacer.consume(edit self, producer: Producer, amount: Space) -> Work fails
   room = @room()
   if amount > room {
     if amount <= @limit {
-      if edit @cycle is some(running) { running.held_up = max(running.held_up, amount) }
+      if edit @cycle is some(running) { running.hold_up(amount) }
       @refused = max(@refused, amount)
     }
 
@@ -386,27 +367,13 @@ pub fn Pacer.consume(edit self, producer: Producer, amount: Space) -> Work fails
   edit running = @cycle else return 0
 
   // Prices only follow the limit now, so that one which came and went in the meantime changes none.
-  if @limit != running.last_limit and amount > 0 { running.follow_limit(@forecast, @limit, room) }
+  if amount > 0 {
+    running.follow_limit(@forecast, @limit, used: @used - amount)
+  }
 
-  running.consumed = running.consumed.saturating_add(amount)
-  @books.charge(producer, running.schedule.consume(producer, amount))
+  @books.charge(producer, running.consume(producer, amount))
   proof schedule.covers_the_worst(running.schedule)
   @books.owed_by(producer)
-}
-
-// A lower limit may have taken room that the prices counted on, and under a higher one the cycle
-// would have had more space to price.
-fn Cycle.follow_limit(edit self, forecast: Forecast, limit: Space, room: Space) {
-  require 0 < room <= limit and forecast.goal <= limit
-
-  @last_limit = limit
-  now = plan_for(forecast, limit, used: limit - room)
-  at_start = plan_for(forecast, limit, used: @first_used)
-  if @schedule.left() > now.room {
-    @schedule.squeeze(now)
-  } else if @schedule.left() < at_start.room - @consumed {
-    @schedule.spread(at_start, @consumed)
-  }
 }
 
 // Like `consume`, but a request that doesn't fit, or that would pass another, waits in line. One
@@ -516,7 +483,7 @@ fn Pacer.grant(edit self, request: Request) {
 // Call this whenever a running cycle may have a new request at the front of the line.
 fn Pacer.hold_up_front(edit self) {
   request = @line.first() else return
-  if edit @cycle is some(running) { running.held_up = max(running.held_up, request.amount) }
+  if edit @cycle is some(running) { running.hold_up(request.amount) }
 }
 
 // Reports space that was freed other than by a cycle's end. A cycle that has consumed nothing yet
@@ -559,7 +526,7 @@ fn Pacer.free(edit self, freed: Space) fails BadReport {
   claim if fails { identical(self, old self) }
   claim if (old self).consumed_in_cycle() > 0 { identical(@cycle, old @cycle) }
   claim if @cycle is some(now) and old @cycle is some(before) {
-    identical(now, Cycle { ..before, schedule: now.schedule, first_used: now.first_used })
+    now.has_changed_only_prices(before)
   }
 
   if freed > @used { fail :freed_more_than_used }
@@ -620,25 +587,13 @@ fn Pacer.set_limit(edit self, limit: Space) {
 
   claim if (old self).consumed_in_cycle() > 0 { identical(@cycle, old @cycle) }
   claim if @cycle is some(now) and old @cycle is some(before) {
-    identical(now, Cycle { ..before, schedule: now.schedule, first_used: now.first_used })
+    now.has_changed_only_prices(before)
   }
 
   if @refused <= limit - @used { @refused = 0 }
   @limit = limit
   @forecast.move_goal(goal_for(limit, @reserve_percent))
   if edit @cycle is some(running) { running.price_again(@forecast, @limit, @used) }
-}
-
-// This does nothing once a consumption has fixed the prices.
-fn Cycle.price_again(edit self, forecast: Forecast, limit: Space, used: Space) {
-  require used <= limit and forecast.goal <= limit
-
-  claim if (old @schedule).consumed() == 0 { @schedule.charged() == (old @schedule).charged() }
-
-  proof schedule.nothing_is_charged_at_first(@schedule)
-  if @consumed > 0 { return }
-  @schedule = Schedule(plan_for(forecast, limit, used))
-  @first_used = used
 }
 
 // Whether it's time to start a cycle.
@@ -675,30 +630,11 @@ pub fn Pacer.start_cycle(edit self) fails BadReport {
 
   if @is_running() { fail :cycle_running }
   @cycles_started = @cycles_started.checked_add(1) else panic("it takes 2^63 cycles to fill an Int")
-  @cycle = Cycle {
-    schedule: Schedule(plan_for(@forecast, @limit, @used)),
-    first_used: @used,
-    held_up: @refused,
-  }
-
+  @cycle = Cycle(@forecast, @limit, @used, held_up: @refused)
   @has_new_mess = false
   @refused = 0
   @line.give_notice()
   @hold_up_front()
-}
-
-// The plan for a cycle that starts with this much space in use. The limit may have fallen below
-// that.
-fn plan_for(forecast: Forecast, limit: Space, used: Space) -> Plan {
-  require forecast.goal <= limit
-
-  Plan {
-    room: max(limit - used, 0),
-    lead: forecast.lead,
-    reserve: limit - forecast.goal,
-    expected: forecast.expected,
-    worst: forecast.work_to_cover(),
-  }
 }
 
 // Reports work done in the background. It pays producers' debts first, and the rest is credit.
@@ -710,9 +646,8 @@ pub fn Pacer.background_work(edit self, work: Work) fails BadReport {
   claim @books.has_paid_in_order(old @books, helper: none)
 
   edit running = @cycle else fail :no_cycle
-  running.work = running.work.checked_add(work) else fail :too_much_work
-  running.background_work += work
-  running.late_work += Int(min(@books.owed, work))
+  if not running.can_count(work) { fail :too_much_work }
+  running.count_background_work(work, @books.owed)
   @books.earn(work)
 }
 
@@ -728,7 +663,8 @@ pub fn Pacer.assist(edit self, producer: Producer, work: Work) -> ignorable Work
   claim @books.has_paid_in_order(old @books, helper: producer)
 
   edit running = @cycle else fail :no_cycle
-  running.work = running.work.checked_add(work) else fail :too_much_work
+  if not running.can_count(work) { fail :too_much_work }
+  running.count_assist(work)
   spare = @books.pay(producer, work)
   @books.earn(spare)
   @books.owed_by(producer)
@@ -863,15 +799,7 @@ pub fn Pacer.end_cycle(edit self, outcome: Outcome, freed: Space) fails BadRepor
   }
 
   running = @cycle else fail :no_cycle
-  seen = Observation {
-    outcome,
-    work: running.work,
-    background_work: running.background_work,
-    late_work: running.late_work,
-    consumed: running.consumed,
-    held_up: running.held_up,
-  }
-
+  seen = running.observation(outcome)
   @free(freed)
   @forecast.learn(seen)
   if outcome == :abandoned { @has_new_mess = true }
@@ -948,12 +876,6 @@ spec fn Pacer.plan(self, room: Space) -> Plan {
 
 spec fn Pacer.has_stale_prices(self) -> Bool {
   @cycle is some(running) and running.consumed > 0 and not running.suits(@limit, @room())
-}
-
-// The prices cover no more than the room, and no less than they would if the cycle had started
-// under this limit.
-spec fn Cycle.suits(self, limit: Space, room: Int) -> Bool {
-  limit - @first_used - @consumed <= @schedule.left() <= room
 }
 
 spec fn Pacer.goal(self) -> Space { @forecast.goal }
@@ -1039,7 +961,7 @@ spec fn Pacer.granted_since(self, before: Pacer) -> Int {
 spec fn Pacer.has_changed_only_the_line(self, before: Pacer) -> Bool {
   identical(self, Pacer { ..before, line: @line, cycle: @cycle })
     and if @cycle is some(now) and before.cycle is some(then) {
-      identical(now, Cycle { ..then, held_up: now.held_up })
+      now.has_changed_only_held_up(then)
     } else {
       @cycle is none and before.cycle is none
     }
