@@ -520,19 +520,34 @@ pub fn Pacer.release(edit self, freed: Space) fails BadReport {
 
 // All that a release does before any grant.
 fn Pacer.free(edit self, freed: Space) fails BadReport {
-  claim fails == (freed > old @used)
-  claim @used == if succeeds { old @used - freed } else { old @used }
-  claim identical(self, Pacer { ..old self, used: @used, refused: @refused, cycle: @cycle })
-  claim if fails { identical(self, old self) }
+  if freed > @used { fail :freed_more_than_used }
+  @set_room(limit: @limit, used: @used - freed)
+}
+
+// Whatever changes the room without consuming comes through here, before it makes any grant.
+fn Pacer.set_room(edit self, limit: Space, used: Space) {
+  proved require used <= @used and used <= limit
+
+  claim identical(self, Pacer {
+    ..old self,
+    limit,
+    used,
+    forecast: @forecast,
+    refused: @refused,
+    cycle: @cycle,
+  })
+
+  claim if limit == old @limit { identical(@forecast, old @forecast) }
   claim if (old self).consumed_in_cycle() > 0 { identical(@cycle, old @cycle) }
   claim if @cycle is some(now) and old @cycle is some(before) {
     now.has_changed_only_prices(before)
   }
 
-  if freed > @used { fail :freed_more_than_used }
-  if @refused <= @room() + freed { @refused = 0 }
-  @used -= freed
-  if edit @cycle is some(running) { running.price_again(@forecast, @limit, @used) }
+  if limit != @limit { @forecast.move_goal(goal_for(limit, @reserve_percent)) }
+  @limit = limit
+  @used = used
+  if @refused <= limit - used { @refused = 0 }
+  if edit @cycle is some(running) { running.price_again(@forecast, limit, used) }
 }
 
 // Changes the hard limit at once, and keeps what the pacer has learned. The goal follows the limit,
@@ -569,31 +584,8 @@ pub fn Pacer.change_limit(edit self, limit: Space) fails BadReport {
 
   if limit == @limit { return }
   if limit < @used { fail :limit_below_used }
-  @set_limit(limit)
+  @set_room(limit, used: @used)
   @serve_line()
-}
-
-// All that a change of limit does before any grant.
-fn Pacer.set_limit(edit self, limit: Space) {
-  proved require limit >= @used
-
-  claim identical(self, Pacer {
-    ..old self,
-    limit,
-    forecast: @forecast,
-    refused: @refused,
-    cycle: @cycle,
-  })
-
-  claim if (old self).consumed_in_cycle() > 0 { identical(@cycle, old @cycle) }
-  claim if @cycle is some(now) and old @cycle is some(before) {
-    now.has_changed_only_prices(before)
-  }
-
-  if @refused <= limit - @used { @refused = 0 }
-  @limit = limit
-  @forecast.move_goal(goal_for(limit, @reserve_percent))
-  if edit @cycle is some(running) { running.price_again(@forecast, @limit, @used) }
 }
 
 // Whether it's time to start a cycle.
