@@ -150,7 +150,9 @@ pub port type Pacer {
   }
 
   claim every pub method except [change_limit] {
-    if (old self).consumed_in_cycle() > 0 { @has_kept_prices(old self) }
+    if (old self).has_fixed_prices_that_suit(@limit, (old self).room()) {
+      @has_left_prices_alone(old self)
+    }
   }
 
   claim every pub method except [end_cycle] {
@@ -415,25 +417,11 @@ pub fn Pacer.ask(edit self, producer: Producer, amount: Space) -> Reply
 // Takes a producer's request out of the line, and returns whether it had one there. If it hadn't,
 // the request may have been granted already, and then its space is in use.
 pub fn Pacer.withdraw(edit self, producer: Producer) -> Bool {
-  spec at = waiting.position(old @line.requests, producer)
-
   claim result == (old self).is_waiting(producer) and not @is_waiting(producer)
-  claim if result {
-    @line.has_served((old @line.requests).without(at), old @line.answers)
-  } else {
-    identical(self, old self)
-  }
-
+  claim if not result { identical(self, old self) }
+  claim @has_made_its_grants(old self, withdrawn: producer)
   claim if @granted_since(old self) == 0 { @has_changed_only_the_line(old self) }
-  claim @has_charged_for_grants(old self) and @has_kept_prices(old self)
-  claim @line.on_notice
-    == if @granted_since(old self) > 0 {
-      0
-    } else if 0 <= at < old @line.on_notice {
-      old @line.on_notice - 1
-    } else {
-      old @line.on_notice
-    }
+  claim if not (old self).has_stale_prices() { @has_left_prices_alone(old self) }
 
   if not @is_waiting(producer) { return false }
   @line.remove(producer)
@@ -498,20 +486,9 @@ pub fn Pacer.release(edit self, freed: Space) fails BadReport {
     @used == old @used - freed + @granted_since(old self)
   }
 
-  claim @line.has_served(old @line.requests, old @line.answers)
-  claim @line.on_notice == if @granted_since(old self) > 0 { 0 } else { old @line.on_notice }
-  claim @has_charged_for_grants(old self)
-  claim if @granted_since(old self) == 0 and (old self).consumed_in_cycle() > 0 {
-    identical(@cycle?.schedule, (old @cycle)?.schedule)
-  }
-
-  // The prices are set before any grant.
-  claim if succeeds and (old self).consumed_in_cycle() == 0 {
-    @is_priced_for((old self).room() + freed)
-  }
-
+  claim @has_made_its_grants(old self, withdrawn: none)
   claim if succeeds {
-    @has_kept_prices_that_fit(old self, (old self).room() + freed)
+    @has_priced_before_granting(old self, (old self).room() + freed)
   }
 
   @free(freed)
@@ -558,7 +535,6 @@ fn Pacer.set_room(edit self, limit: Space, used: Space) {
 // for nothing more until there's room again and it's consumed.
 pub fn Pacer.change_limit(edit self, limit: Space) fails BadReport {
   spec room = limit - old @used
-  spec has_consumed = (old self).consumed_in_cycle() > 0
 
   claim succeeds == (limit >= old @used)
   claim if fails or limit == old @limit { identical(self, old self) }
@@ -571,16 +547,8 @@ pub fn Pacer.change_limit(edit self, limit: Space) fails BadReport {
   claim @expected_work() == (old self).expected_work()
 
   // Only grants change the line and the books.
-  claim @line.has_served(old @line.requests, old @line.answers)
-  claim @line.on_notice == if @granted_since(old self) > 0 { 0 } else { old @line.on_notice }
-  claim @has_charged_for_grants(old self)
-
-  // The prices are set before any grant. Fixed ones stay, if they still suit the limit.
-  claim if succeeds and not has_consumed { @is_priced_for(room) }
-  claim if succeeds { @has_kept_prices_that_fit(old self, room) }
-  claim if has_consumed and @granted_since(old self) == 0 {
-    identical(@cycle?.schedule, (old @cycle)?.schedule)
-  }
+  claim @has_made_its_grants(old self, withdrawn: none)
+  claim if succeeds { @has_priced_before_granting(old self, room) }
 
   if limit == @limit { return }
   if limit < @used { fail :limit_below_used }
@@ -866,6 +834,7 @@ spec fn Pacer.plan(self, room: Space) -> Plan {
   }
 }
 
+// The limit has moved, so the next consumption will squeeze or spread the prices.
 spec fn Pacer.has_stale_prices(self) -> Bool {
   @cycle is some(running) and running.consumed > 0 and not running.suits(@limit, @room())
 }
@@ -905,24 +874,27 @@ spec fn Pacer.is_priced_for(self, room: Space) -> Bool {
   running.schedule.is_priced_by(@plan(room))
 }
 
-spec fn Pacer.has_prices_of(self, before: Pacer) -> Bool {
-  if @cycle is some(now) and before.cycle is some(then) {
-    now.schedule.has_prices_of(then.schedule)
+// A consumption has fixed the prices, and they'd need no change under this limit, with this room.
+spec fn Pacer.has_fixed_prices_that_suit(self, limit: Space, room: Int) -> Bool {
+  @cycle is some(running) and running.consumed > 0 and running.suits(limit, room)
+}
+
+// The prices are the same, and the next consumption won't change them either.
+spec fn Pacer.has_left_prices_alone(self, before: Pacer) -> Bool {
+  now = @cycle else return true
+  then = before.cycle else return not @has_stale_prices()
+  now.schedule.has_same_prices_as(then.schedule) and not @has_stale_prices()
+}
+
+// For a call that leaves this much room before its grants. A cycle that had consumed nothing is
+// priced for that room. In any other only a grant changes prices, and only if they don't suit it.
+spec fn Pacer.has_priced_before_granting(self, before: Pacer, room: Space) -> Bool {
+  if before.consumed_in_cycle() == 0 {
+    @is_priced_for(room)
   } else {
-    true
+    (@granted_since(before) > 0 or identical(@cycle?.schedule, before.cycle?.schedule))
+      and (@has_left_prices_alone(before) or not before.has_fixed_prices_that_suit(@limit, room))
   }
-}
-
-spec fn Pacer.has_kept_prices(self, before: Pacer) -> Bool {
-  before.has_stale_prices() or (@has_prices_of(before) and not @has_stale_prices())
-}
-
-// The same for a call that leaves this much room before its grants, even if they had been stale.
-spec fn Pacer.has_kept_prices_that_fit(self, before: Pacer, room: Int) -> Bool {
-  then = before.cycle else return true
-  then.consumed == 0
-    or not then.suits(@limit, room)
-    or (@has_prices_of(before) and not @has_stale_prices())
 }
 
 // What `consume` would leave. This is code, since a spec can't edit, but only claims call it.
@@ -973,12 +945,33 @@ spec fn Pacer.has_only_granted(self, before: Pacer) -> Bool {
     and identical(@forecast, before.forecast)
     and @is_running() == before.is_running()
     and @cycle_number() == before.cycle_number()
-    and @has_kept_prices(before)
+    and (before.has_stale_prices() or @has_left_prices_alone(before))
     and @cycle?.first_used == before.cycle?.first_used
     and @work_done() == before.work_done()
     and @background_done() == before.background_done()
     and @late_work() == before.late_work()
     and @totals().forgiven == before.totals().forgiven
+}
+
+// Apart from any withdrawal, requests have only left the line by being granted in order, which
+// takes the rest off notice.
+spec fn Pacer.has_made_its_grants(self, before: Pacer, withdrawn: Producer?) -> Bool {
+  at = if withdrawn is some(producer) {
+    waiting.position(before.line.requests, producer)
+  } else {
+    -1
+  }
+
+  requests = if at >= 0 { before.line.requests.without(at) } else { before.line.requests }
+  on_notice = if 0 <= at < before.line.on_notice {
+    before.line.on_notice - 1
+  } else {
+    before.line.on_notice
+  }
+
+  @line.has_served(requests, before.line.answers)
+    and @line.on_notice == (if @granted_since(before) > 0 { 0 } else { on_notice })
+    and @has_charged_for_grants(before)
 }
 
 // Grants count as consumption, and add only to the debts of producers that have left the line. If

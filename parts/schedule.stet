@@ -294,7 +294,7 @@ pub fn Schedule.fitted_to(self, now: Plan, at_start: Plan, consumed: Space) -> S
   fitted
 }
 
-pub spec fn Schedule.has_prices_of(self, other: Schedule) -> Bool {
+pub spec fn Schedule.has_same_prices_as(self, other: Schedule) -> Bool {
   @runway.space == other.runway.space
     and @runway.work == other.runway.work
     and @reserve.space == other.reserve.space
