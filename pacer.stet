@@ -600,10 +600,7 @@ pub fn Pacer.start_cycle(edit self) fails BadReport {
 // Reports work done in the background. It pays producers' debts first, and the rest is credit.
 pub fn Pacer.background_work(edit self, work: Work) fails BadReport {
   claim succeeds == (old self).accepts(work)
-  claim if succeeds { @has_counted(old self, work) } else { identical(self, old self) }
-  claim if succeeds { @background_done() == (old self).background_done() + work }
-  claim @late_work() - (old self).late_work() == (old self).totals().owed - @totals().owed
-  claim @books.has_paid_in_order(old @books, helper: none)
+  claim if succeeds { @has_counted_background(old self, work) } else { identical(self, old self) }
 
   edit running = @cycle else fail :no_cycle
   if not running.can_count(work) { fail :too_much_work }
@@ -615,12 +612,11 @@ pub fn Pacer.background_work(edit self, work: Work) fails BadReport {
 // others, as background work does.
 pub fn Pacer.assist(edit self, producer: Producer, work: Work) -> ignorable Work fails BadReport {
   claim succeeds == (old self).accepts(work)
-  claim if succeeds { @has_counted(old self, work) } else { identical(self, old self) }
   claim if succeeds {
-    result == @owed_by(producer) and result == max((old self).owed_by(producer) - work, 0)
+    @has_counted_assist(old self, producer, work) and result == @owed_by(producer)
+  } else {
+    identical(self, old self)
   }
-
-  claim @books.has_paid_in_order(old @books, helper: producer)
 
   edit running = @cycle else fail :no_cycle
   if not running.can_count(work) { fail :too_much_work }
@@ -634,10 +630,7 @@ pub fn Pacer.assist(edit self, producer: Producer, work: Work) -> ignorable Work
 // a shared pacer's callers can't leave out a parameter that has a default.
 pub fn Pacer.background_work_in(edit self, cycle: Int, work: Work) fails BadReport {
   claim succeeds == (cycle == @cycle_number() and (old self).accepts(work))
-  claim if succeeds { @has_counted(old self, work) } else { identical(self, old self) }
-  claim if succeeds { @background_done() == (old self).background_done() + work }
-  claim @late_work() - (old self).late_work() == (old self).totals().owed - @totals().owed
-  claim @books.has_paid_in_order(old @books, helper: none)
+  claim if succeeds { @has_counted_background(old self, work) } else { identical(self, old self) }
 
   @check_cycle(cycle)
   @background_work(work)
@@ -647,12 +640,11 @@ pub fn Pacer.background_work_in(edit self, cycle: Int, work: Work) fails BadRepo
 pub fn Pacer.assist_in(edit self, cycle: Int, producer: Producer, work: Work) -> ignorable Work
     fails BadReport {
   claim succeeds == (cycle == @cycle_number() and (old self).accepts(work))
-  claim if succeeds { @has_counted(old self, work) } else { identical(self, old self) }
   claim if succeeds {
-    result == @owed_by(producer) and result == max((old self).owed_by(producer) - work, 0)
+    @has_counted_assist(old self, producer, work) and result == @owed_by(producer)
+  } else {
+    identical(self, old self)
   }
-
-  claim @books.has_paid_in_order(old @books, helper: producer)
 
   @check_cycle(cycle)
   @assist(producer, work)
@@ -999,6 +991,21 @@ spec fn Pacer.has_counted(self, before: Pacer, work: Work) -> Bool {
     and @totals().forgiven == before.totals().forgiven
     and @credit() - @totals().owed == before.credit() - before.totals().owed + work
     and every producer: Producer { @owed_by(producer) <= before.owed_by(producer) }
+}
+
+// The work has paid debts in turn, and just what it paid counts as late.
+spec fn Pacer.has_counted_background(self, before: Pacer, work: Work) -> Bool {
+  @has_counted(before, work)
+    and @background_done() == before.background_done() + work
+    and @late_work() - before.late_work() == before.totals().owed - @totals().owed
+    and @books.has_paid_in_order(before.books, helper: none)
+}
+
+// The work has paid the producer's own debt first, and then the others' in turn.
+spec fn Pacer.has_counted_assist(self, before: Pacer, producer: Producer, work: Work) -> Bool {
+  @has_counted(before, work)
+    and @owed_by(producer) == max(before.owed_by(producer) - work, 0)
+    and @books.has_paid_in_order(before.books, helper: producer)
 }
 
 proof fn the_room_covers_the_rest(pacer: Pacer) {
