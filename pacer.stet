@@ -90,84 +90,41 @@ pub port type Pacer {
   refused: Space = 0,
   line: WaitingLine = WaitingLine(),
 }
+  // --- The limit and the space in use ---
+  // The space in use is within the limit, and the goal is the limit less the reserve.
   claim @used <= @limit and @forecast.goal <= @limit
   claim @goal() == @limit * (100 - @reserve_percent) / 100
-  claim every pub method {
-    @reserve_percent == old @reserve_percent and @forecast.worst >= old @forecast.worst
-  }
 
-  // What each call must leave alone. These cover a method that's added later, too.
+  // The limit moves only when it's changed, and space is only taken by consuming or by a grant.
   claim every pub method except [change_limit] { @limit == old @limit }
   claim every pub method except [consume, ask, release, end_cycle] {
     @used == old @used + @granted_since(old self)
   }
 
+  // --- The books ---
+
+  // Nobody owes while there's credit, and neither outlasts a cycle.
+  claim every producer: Producer { @credit() == 0 or @owed_by(producer) == 0 }
+  claim @is_running() or (@credit() == 0 and @totals().owed == 0)
+  claim @credit() <= @work_done()
+
+  // Producers owe exactly as much as the work done is behind the schedule, and none of them more
+  // than it was charged.
+  claim if @cycle is some(running) {
+    @books.owed - @books.credit == running.schedule.charged() - running.work
+  }
+  claim if @cycle is some(running) {
+    every producer: Producer {
+      @owed_by(producer) <= running.schedule.most_charged_to(producer)
+    }
+  }
+
+  // Only consuming is charged for, and only a cycle's end forgives.
   claim every pub method except [consume, ask] {
     @totals().charged == (old self).totals().charged
       or (@is_running() and @granted_since(old self) > 0)
   }
-
-  claim every pub method except [release, withdraw, change_limit, end_cycle] {
-    @granted_since(old self) == 0
-  }
-  claim every pub method except [
-    ask,
-    withdraw,
-    collect_answers,
-    release,
-    change_limit,
-    start_cycle,
-    end_cycle,
-  ] { identical(@line, old @line) }
-
-  claim every pub method except [change_limit, end_cycle] { identical(@forecast, old @forecast) }
   claim every pub method except [end_cycle] { @totals().forgiven == (old self).totals().forgiven }
-
-  claim every pub method except [start_cycle] { @cycle_number() == (old self).cycle_number() }
-  claim every pub method except [start_cycle, end_cycle] {
-    @is_running() == (old self).is_running()
-  }
-
-  claim every pub method except [
-    background_work,
-    background_work_in,
-    assist,
-    assist_in,
-    end_cycle,
-  ] { @work_done() == (old self).work_done() }
-
-  claim every pub method except [background_work, background_work_in, end_cycle] {
-    @background_done() == (old self).background_done() and @late_work() == (old self).late_work()
-  }
-
-  claim every pub method except [consume, ask, release, change_limit, start_cycle, end_cycle] {
-    identical(@cycle?.schedule, (old @cycle)?.schedule) or @granted_since(old self) > 0
-  }
-
-  // Only a change of limit can unfix prices.
-  claim every pub method except [change_limit] {
-    if @has_stale_prices() { (old self).has_stale_prices() }
-  }
-
-  claim every pub method except [change_limit] {
-    if (old self).has_fixed_prices_that_suit(@limit, (old self).room()) {
-      @has_left_prices_alone(old self)
-    }
-  }
-
-  claim every pub method except [end_cycle] {
-    if (old self).consumed_in_cycle() > 0 { @cycle?.first_used == (old @cycle)?.first_used }
-  }
-
-  claim every pub method except [start_cycle, end_cycle] {
-    @cycle?.last_limit == (old @cycle)?.last_limit
-      or @used > old @used
-      or @granted_since(old self) > 0
-  }
-
-  claim every producer: Producer { @credit() == 0 or @owed_by(producer) == 0 }
-  claim @is_running() or (@credit() == 0 and @totals().owed == 0)
-  claim @credit() <= @work_done()
 
   // Nobody can stay at the front of the debtors' queue by running up more debt, so each turn ends.
   // One call can make several grants, and so send everyone to the back. `grant` claims this of
@@ -176,19 +133,92 @@ pub port type Pacer {
     @books.has_not_stretched_a_turn(old @books) or (@is_running() and @granted_since(old self) > 0)
   }
 
-  claim every request in @line.requests { request.amount > 0 }
+  // --- Cycles and what's learned from them ---
 
-  // This holds of a new pacer, and so between any two calls. It's broken partway through a release.
-  claim every pub method {
-    if (old self).is_settled() { @is_settled() }
+  // Cycles start and end only when that's reported.
+  claim every pub method except [start_cycle] { @cycle_number() == (old self).cycle_number() }
+  claim every pub method except [start_cycle, end_cycle] {
+    @is_running() == (old self).is_running()
   }
 
-  // The request that's at the front when a cycle starts stays there on notice, or else leaves.
-  claim every pub method except [end_cycle] {
-    if old @line.on_notice > 0 and (old @line).first() is some(front) {
-      not @is_waiting(front.producer) or (@line.first() == front and @line.on_notice > 0)
+  // Only reports of work count as work, and only the background's as the background's.
+  claim every pub method except [
+    background_work,
+    background_work_in,
+    assist,
+    assist_in,
+    end_cycle,
+  ] { @work_done() == (old self).work_done() }
+  claim every pub method except [background_work, background_work_in, end_cycle] {
+    @background_done() == (old self).background_done() and @late_work() == (old self).late_work()
+  }
+
+  // A running cycle leaves new mess exactly if it consumes.
+  claim if @cycle is some(running) { @has_new_mess == (running.consumed > 0) }
+
+  // Only a cycle's end or a new limit changes the forecast. No call changes the reserve's share, or
+  // forgets the longest cycle.
+  claim every pub method except [change_limit, end_cycle] { identical(@forecast, old @forecast) }
+  claim every pub method {
+    @reserve_percent == old @reserve_percent and @forecast.worst >= old @forecast.worst
+  }
+
+  // --- Prices ---
+
+  // Until a cycle has consumed something, it's priced for all the room that there is, however that
+  // came to be free.
+  claim if @consumed_in_cycle() == 0 { @is_priced_for(@room()) }
+  claim if @cycle is some(running) and running.consumed == 0 { running.first_used == @used }
+
+  // Once a consumption has fixed the prices, only a change of limit can unfix them.
+  claim every pub method except [change_limit] {
+    if @has_stale_prices() { (old self).has_stale_prices() }
+  }
+  claim every pub method except [change_limit] {
+    if (old self).has_fixed_prices_that_suit(@limit, (old self).room()) {
+      @has_left_prices_alone(old self)
     }
   }
+
+  // These calls aside, only a grant touches the schedule.
+  claim every pub method except [consume, ask, release, change_limit, start_cycle, end_cycle] {
+    identical(@cycle?.schedule, (old @cycle)?.schedule) or @granted_since(old self) > 0
+  }
+
+  // The space that a higher limit spreads prices over is counted from the first consumption, and is
+  // never more than the room.
+  claim every pub method except [end_cycle] {
+    if (old self).consumed_in_cycle() > 0 { @cycle?.first_used == (old @cycle)?.first_used }
+  }
+  claim if @cycle is some(running) { @used <= running.first_used + running.consumed }
+
+  // Prices still suit the limit of the last consumption, wherever the limit has been since.
+  claim if @cycle is some(running) and running.consumed > 0 {
+    running.suits(running.last_limit, running.last_limit - @used)
+  }
+  claim every pub method except [start_cycle, end_cycle] {
+    @cycle?.last_limit == (old @cycle)?.last_limit
+      or @used > old @used
+      or @granted_since(old self) > 0
+  }
+
+  // --- Finishing in time ---
+
+  // The prices add up to the worst case.
+  claim if @cycle is some(running) { running.schedule.work() == @worst_case() }
+
+  // However the limit has moved, a call that consumes a cycle's last unit of room leaves the worst
+  // case done or owed. Only a change of limit can take the room without consuming it.
+  claim every pub method {
+    if @is_running() and @room() == 0 and (@used > old @used or @granted_since(old self) > 0) {
+      @work_unasked() <= 0
+    }
+  }
+  claim every pub method except [change_limit] {
+    if @has_run_out_early() { (old self).has_run_out_early() }
+  }
+
+  // --- Refusals ---
 
   // A refusal is remembered until a cycle starts for it or there's room for it, and no longer.
   claim @refused == 0 or @room() < @refused
@@ -203,44 +233,36 @@ pub port type Pacer {
     if (old self).is_settled() { @has_held_up_front(old self) }
   }
 
-  claim if @cycle is some(running) { @has_new_mess == (running.consumed > 0) }
+  // --- The line ---
 
-  // The space that a higher limit spreads prices over is never more than the room.
-  claim if @cycle is some(running) { @used <= running.first_used + running.consumed }
-  claim if @cycle is some(running) and running.consumed == 0 { running.first_used == @used }
+  // A request for nothing never waits.
+  claim every request in @line.requests { request.amount > 0 }
 
-  // Prices still suit the limit of the last consumption, wherever the limit has been since.
-  claim if @cycle is some(running) and running.consumed > 0 {
-    running.suits(running.last_limit, running.last_limit - @used)
+  // Only these calls make grants, and only these change the line at all.
+  claim every pub method except [release, withdraw, change_limit, end_cycle] {
+    @granted_since(old self) == 0
   }
+  claim every pub method except [
+    ask,
+    withdraw,
+    collect_answers,
+    release,
+    change_limit,
+    start_cycle,
+    end_cycle,
+  ] { identical(@line, old @line) }
 
-  // Until a cycle has consumed something, it's priced for all the room that there is, however that
-  // came to be free.
-  claim if @consumed_in_cycle() == 0 { @is_priced_for(@room()) }
-
-  // Producers owe exactly as much as the work done is behind the schedule.
-  claim if @cycle is some(running) {
-    @books.owed - @books.credit == running.schedule.charged() - running.work
-  }
-
-  claim if @cycle is some(running) {
-    every producer: Producer {
-      @owed_by(producer) <= running.schedule.most_charged_to(producer)
-    }
-  }
-
-  claim if @cycle is some(running) { running.schedule.work() == @worst_case() }
-
-  // However the limit has moved, a call that consumes a cycle's last unit of room leaves the worst
-  // case done or owed. Only a change of limit can take the room without consuming it.
+  // The request at the front is never left waiting when it fits. This holds of a new pacer, and so
+  // between any two calls. It's broken partway through a release.
   claim every pub method {
-    if @is_running() and @room() == 0 and (@used > old @used or @granted_since(old self) > 0) {
-      @work_unasked() <= 0
-    }
+    if (old self).is_settled() { @is_settled() }
   }
 
-  claim every pub method except [change_limit] {
-    if @has_run_out_early() { (old self).has_run_out_early() }
+  // The request that's at the front when a cycle starts stays there on notice, or else leaves.
+  claim every pub method except [end_cycle] {
+    if old @line.on_notice > 0 and (old @line).first() is some(front) {
+      not @is_waiting(front.producer) or (@line.first() == front and @line.on_notice > 0)
+    }
   }
 
 // Fails if more than the limit is in use already.
