@@ -84,9 +84,7 @@ pub fn Pacer.consume(edit self, producer: Producer, amount: Space) -> Work fails
   edit running = @cycle else return 0
 
   // Prices only follow the limit now, so that one which came and went in the meantime changes none.
-  if amount > 0 {
-    running.follow_limit(@forecast, @limit, used: @used - amount)
-  }
+  if amount > 0 { running.follow_limit(@forecast, @limit, room) }
 
   @books.charge(producer, running.consume(producer, amount))
   proof schedule.covers_the_worst(running.schedule)
@@ -150,7 +148,7 @@ pub fn Pacer.change_limit(edit self, limit: Space) fails BadReport {
 }
 
 // Whatever changes the room without consuming comes through here, before it makes any grant.
-fn Pacer.set_room(edit self, limit: Space, used: Space) {
+inline fn Pacer.set_room(edit self, limit: Space, used: Space) {
   proved require used <= @used and used <= limit
 
   claim identical(self, Pacer {

@@ -143,7 +143,11 @@ pub port type Pacer {
     }
   }
   claim every pub method except [change_limit] {
-    if @has_run_out_early() { (old self).has_run_out_early() }
+    if @consumed_in_cycle() > 0 and @room() == 0 and @work_unasked() > 0 {
+      (old self).consumed_in_cycle() > 0
+        and (old self).room() == 0
+        and (old self).work_unasked() > 0
+    }
   }
 
   // --- Refusals ---

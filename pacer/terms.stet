@@ -17,11 +17,6 @@ spec fn Pacer.worst_case(self) -> Int {
 // The part of the worst case that's neither done nor owed.
 spec fn Pacer.work_unasked(self) -> Int { @worst_case() - @work_done() - @totals().owed }
 
-// The cycle has consumed space and has no room left, but hasn't asked for all of the worst case.
-spec fn Pacer.has_run_out_early(self) -> Bool {
-  @consumed_in_cycle() > 0 and @room() == 0 and @work_unasked() > 0
-}
-
 spec fn Pacer.consumed_in_cycle(self) -> Space { @cycle?.consumed else 0 }
 
 spec fn Pacer.held_up(self) -> Space { @cycle?.held_up else 0 }

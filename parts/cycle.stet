@@ -26,7 +26,7 @@ pub type Cycle {
   claim (@consumed > 0) == (@schedule.consumed() > 0)
 
 pub fn Cycle.new(forecast: Forecast, limit: Space, used: Space, held_up: Space) -> Cycle {
-  require used <= limit and forecast.goal <= limit
+  proved require used <= limit and forecast.goal <= limit
 
   Cycle { schedule: Schedule(plan_for(forecast, limit, used)), first_used: used, held_up }
 }
@@ -34,7 +34,7 @@ pub fn Cycle.new(forecast: Forecast, limit: Space, used: Space, held_up: Space) 
 // The plan for a cycle that starts with this much space in use. There's no room if the limit has
 // since fallen below that.
 fn plan_for(forecast: Forecast, limit: Space, used: Space) -> Plan {
-  require forecast.goal <= limit
+  proved require forecast.goal <= limit
 
   Plan {
     room: max(limit - used, 0),
@@ -47,7 +47,7 @@ fn plan_for(forecast: Forecast, limit: Space, used: Space) -> Plan {
 
 // Prices the cycle as if it were starting now, unless a consumption has fixed its prices.
 pub fn Cycle.price_again(edit self, forecast: Forecast, limit: Space, used: Space) {
-  require used <= limit and forecast.goal <= limit
+  proved require used <= limit and forecast.goal <= limit
 
   claim if (old @schedule).consumed() == 0 { @schedule.charged() == (old @schedule).charged() }
 
@@ -59,13 +59,13 @@ pub fn Cycle.price_again(edit self, forecast: Forecast, limit: Space, used: Spac
 
 // Call this just before a consumption. A lower limit may have taken room that the prices counted
 // on, and under a higher one the cycle would have had more space to price.
-pub fn Cycle.follow_limit(edit self, forecast: Forecast, limit: Space, used: Space) {
-  require used < limit and forecast.goal <= limit
+pub fn Cycle.follow_limit(edit self, forecast: Forecast, limit: Space, room: Space) {
+  proved require 0 < room <= limit and forecast.goal <= limit
 
   if limit == @last_limit { return }
   @last_limit = limit
-  now = plan_for(forecast, limit, used)
-  at_start = plan_for(forecast, limit, @first_used)
+  now = plan_for(forecast, limit, used: limit - room)
+  at_start = plan_for(forecast, limit, used: @first_used)
   if @schedule.left() > now.room {
     @schedule.squeeze(now)
   } else if @schedule.left() < at_start.room - @consumed {
@@ -83,17 +83,17 @@ pub fn Cycle.consume(edit self, producer: Producer, amount: Space) -> Work {
 pub fn Cycle.hold_up(edit self, amount: Space) { @held_up = max(@held_up, amount) }
 
 // Whether the cycle's work would still fit in an Int.
-pub fn Cycle.can_count(self, work: Work) -> Bool { work <= Int.max_value() - @work }
+pub fn Cycle.can_count(self, work: Work) -> Bool { @work.checked_add(work) is not none }
 
 pub fn Cycle.count_assist(edit self, work: Work) {
-  require @can_count(work)
+  proved require @can_count(work)
 
   @work += work
 }
 
 // `owed` is what all the producers owed when the work came.
 pub fn Cycle.count_background_work(edit self, work: Work, owed: i128) {
-  require @can_count(work) and owed >= 0
+  proved require @can_count(work) and owed >= 0
 
   @work += work
   @background_work += work
