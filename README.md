@@ -271,10 +271,11 @@ These hold for any settings and any series of calls, one at a time. NOTES.md has
 - **The books balance.** Work charged equals work paid, forgiven or still owed, and nobody owes
   while there's credit. Only consuming is charged for, and only a cycle's end forgives. Work that
   names a cycle counts in no other. Debtors are paid in turn, though one that pays and then owes
-  again keeps its place, so a newer debt can be paid before an older one.
+  again can keep its place, so a newer debt can be paid before an older one.
 - **The limit holds.** Consumption is refused exactly when it would cross the limit. A new limit is
   rejected exactly when it's below the space in use, and otherwise moves the goal, the trigger and
-  the prices as described above.
+  the prices as described above. It leaves the expected work alone, and only its grants change the
+  books.
 - **Prices are as described above,** and one producer's consumption never changes another's debt.
   Charges are in proportion apart from rounding, which each squeeze or spread starts afresh. A cycle
   that starts by the trigger has the whole reserve, unless the goal is 0.
@@ -290,10 +291,10 @@ These hold for any settings and any series of calls, one at a time. NOTES.md has
   the front when a cycle starts isn't waiting once that cycle is completed. Each grant does just
   what `consume` would. A call's grants change no debts but those of the producers that leave the
   line. That it charges them for nothing besides their grants is only tested.
-- **A cycle is due** after consuming up to the trigger or a refusal that cleanup could lift, and
-  while anyone waits. Otherwise one is due only at or over the trigger, with something new to clean,
-  so a lower limit makes none due in a quiet program. A request for nothing or for more than the
-  limit changes nothing.
+- **Between cycles, one is due** after consuming up to the trigger, after a refusal that cleanup
+  could lift, and while anyone waits. Otherwise one is due only at or over the trigger, with
+  something new to clean, so a lower limit makes none due in a quiet program. A request for nothing
+  or for more than the limit changes nothing.
 - **The trigger and the expected work move exactly as this page and NOTES.md say.** If the
   background needed more room, the trigger moves early enough for it to do the expected work alone
   at the same speeds, or else to 0. If it needed less, even for the expected work and with a quarter
